@@ -1,0 +1,109 @@
+// Reads items in place, from bytes that needn't be trusted.
+
+part of knitpack
+
+// A position among the items of one parent, which is a group or the whole buffer. It holds only
+// the parent's unread bytes, so it has no way to reach any others. Copy it to keep your place.
+pub type Cursor {
+  pub readonly rest: [u8],
+  pub readonly offset: Size,  // This is where `rest` starts in the whole buffer.
+} where offset + rest.size <= 1 << 56
+
+pub type Item {
+  pub readonly tag: Tag,
+  pub readonly is_group: Bool,
+  pub readonly value: [u8],   // This is a slice of the buffer, and not a copy.
+  pub readonly offset: Size,  // This is where the item's header starts in the whole buffer.
+} where offset + header_size + value.size <= 1 << 56
+
+// Each case has the offset in the whole buffer of the item at fault.
+pub type ReadError = cut_off(Size) | overrun(Size) | not_a_group(Size)
+
+ReadError is Shown {
+  fn text(self) -> Text {
+    match self {
+      :cut_off(offset) => "the header of the item at byte {offset} is cut off"
+      :overrun(offset) => "the item at byte {offset} is longer than the room that's left for it"
+      :not_a_group(offset) => "the item at byte {offset} isn't a group"
+    }
+  }
+}
+
+// Returns a cursor on a buffer's top-level items.
+pub fn Cursor.new(buffer: [u8]) -> Cursor {
+  claim result.rest == buffer and result.offset == 0
+  claim never allocates
+
+  Cursor { rest: buffer, offset: 0 }
+}
+
+pub Cursor is Iterator {
+  // Returns the next item and moves past all of it, or returns none at the parent's end. So to skip
+  // an item, ignore it.
+  fn next(edit self) -> Item? fails ReadError {
+    spec before = old @rest
+
+    claim fails == (before.size > 0 and not starts_with_item(before))
+    claim if fails { identical(self, old self) }
+    claim if succeeds { (result is none) == (before.size == 0) }
+    claim if succeeds and result is none { identical(self, old self) }
+
+    // The item is the one that the header describes.
+    claim if succeeds and result is some(item) {
+      item.tag == Int(before[0]) + 256 * (Int(before[1]) % 128)
+        and item.is_group == (before[1] >= 128)
+        and item.value.size == stated_length(before)
+        and item.offset == old @offset
+    }
+
+    // The header, the value and what's left are the parent's own bytes, each used once.
+    claim if succeeds and result is some(item) {
+      before == before[..header_size] + item.value + @rest
+        and @offset == old @offset + header_size + item.value.size
+    }
+
+    claim never allocates
+
+    if @rest.size < header_size {
+      if @rest.is_empty() { return none }
+      fail :cut_off(@offset)
+    }
+
+    end = header_size + Int(@rest.load_le32(2))
+    if end > @rest.size { fail :overrun(@offset) }
+
+    word = Int(@rest.load_le16(0))
+    item = Item {
+      tag: word % group_bit,
+      is_group: word >= group_bit,
+      value: @rest[header_size..end],
+      offset: @offset,
+    }
+
+    self = Cursor { rest: @rest[end..], offset: @offset + end }
+    item
+  }
+}
+
+// Returns a cursor on the items in a group. The cursor that found the group doesn't move.
+pub fn Item.enter(self) -> Cursor fails ReadError {
+  claim fails == (not @is_group)
+  claim if succeeds {
+    result.rest == @value and result.offset == @offset + header_size
+  }
+
+  claim never allocates
+
+  if not @is_group { fail :not_a_group(@offset) }
+  Cursor { rest: @value, offset: @offset + header_size }
+}
+
+spec fn stated_length(bytes: [u8]) -> Int {
+  require bytes.size >= header_size
+
+  Int(bytes[2]) + 0x100 * Int(bytes[3]) + 0x1_0000 * Int(bytes[4]) + 0x100_0000 * Int(bytes[5])
+}
+
+spec fn starts_with_item(bytes: [u8]) -> Bool {
+  bytes.size >= header_size and stated_length(bytes) <= bytes.size - header_size
+}
