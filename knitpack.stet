@@ -8,13 +8,15 @@
 
 pub module
 
-part cursor
+part cursor, writer
 
 // Every index and sum has to be proved safe, so no input can crash a program that reads it.
 must not panic
 
 pub const header_size = 6
+pub const max_length = 0xffff_ffff
 
 const group_bit = 0x8000
 
 pub type Tag = Int where 0 <= it < group_bit
+pub type Length = Int where 0 <= it <= max_length

@@ -53,3 +53,90 @@ test "the largest length overruns, and the error repeats" {
   expect cursor.next() fails :overrun(0)
   expect cursor.next() fails :overrun(0)
 }
+
+test "the writer gives the bytes that were worked out by hand, and can be used again" {
+  var writer = Writer()
+  writer.open_group(1)
+  writer.put(2, "hi")
+  writer.close()
+  writer.put(0x1234, [])
+  expect writer.finish() == sample
+  expect writer.finish().is_empty()
+
+  writer.open_group(1)
+  writer.open_leaf(2)
+  writer.append("h")
+  writer.append("i")
+  writer.close()
+  writer.close()
+  writer.open_leaf(0x1234)
+  writer.close()
+  expect writer.finish() == sample
+}
+
+test "a length is filled in across its bytes" {
+  var writer = Writer()
+  writer.open_group(0x7fff)
+  writer.put(0, List.filled(0x01_0203, u8(9)))
+  writer.close()
+  expect writer.finish()[..12] == [0xff, 0xff, 9, 2, 1, 0, 0, 0, 3, 2, 1, 0]
+}
+
+test "the writer refuses to finish until every item is closed" {
+  var writer = Writer()
+  writer.open_group(1)
+  writer.open_leaf(2)
+  writer.append("hi")
+  expect writer.finish() fails :still_open(2)
+  writer.close()
+  expect writer.finish() fails :still_open(1)
+  writer.close()
+  expect writer.finish() == sample[..14]
+}
+
+test "an item may reach the limit, but not pass it" {
+  value = List.filled(each(10, 11), u8(0))
+  var writer = Writer(length_limit: 10)
+  match each(0..3) {
+    0 => writer.put(7, value)
+    1 => {
+      writer.open_leaf(7)
+      writer.append(value)
+      writer.close()
+    }
+    else => {
+      // The child fits either way, but its header counts toward the group's length.
+      writer.open_group(7)
+      writer.put(8, value[header_size..])
+      writer.close()
+    }
+  }
+
+  writer.put(9, [])
+  if value.size == 10 {
+    expect writer.finish().size == 22
+  } else {
+    for _ in 0..2 {
+      expect writer.finish() fails :too_long(TooLong { tag: 7, length: 11, limit: 10 })
+    }
+  }
+}
+
+test "calls in the wrong order are refused, and the first mistake is the one reported" {
+  var closer = Writer()
+  closer.close()
+  closer.append("x")
+  expect closer.finish() fails :nothing_to_close
+
+  var appender = Writer()
+  appender.open_group(1)
+  appender.append("x")
+  appender.close()
+  expect appender.finish() fails :no_open_leaf
+
+  var nester = Writer()
+  nester.open_leaf(1)
+  if each(false, true) { nester.put(2, []) } else { nester.open_group(2) }
+  nester.close()
+  expect nester.finish() fails :item_in_leaf(2)
+}
