@@ -98,6 +98,35 @@ pub fn Item.enter(self) -> Cursor fails ReadError {
   Cursor { rest: @value, offset: @offset + header_size }
 }
 
+// Checks every item at every depth, and returns how many there are. A cursor only finds damage when
+// it gets there, so call this first if you mustn't act on part of a damaged buffer. It takes linear
+// time and no stack, however deep the nesting is.
+pub fn validate(buffer: [u8]) -> Size fails ReadError {
+  claim never allocates
+  claim terminates
+
+  // Each item is checked with its siblings before the loop reaches it. That shows that they fill
+  // their parent exactly, so the next header always follows directly, and the loop needn't remember
+  // where any parent ends.
+  check_siblings(Cursor(buffer))
+  var count: Size = 0, cursor = Cursor(buffer)
+  while cursor.next() is some(item) {
+    count += 1
+    if item.is_group {
+      check_siblings(item.enter())
+      start = item.offset + header_size
+      cursor = Cursor { rest: buffer[start..], offset: start }
+    }
+  }
+
+  count
+}
+
+// Fails unless the rest of the cursor's parent is a series of whole items.
+fn check_siblings(cursor: Cursor) fails ReadError {
+  for _ in copy cursor {}
+}
+
 spec fn stated_length(bytes: [u8]) -> Int {
   require bytes.size >= header_size
 

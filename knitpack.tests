@@ -140,3 +140,23 @@ test "calls in the wrong order are refused, and the first mistake is the one rep
   nester.close()
   expect nester.finish() fails :item_in_leaf(2)
 }
+
+test "validate counts the items at every depth" {
+  expect validate([]) == 0
+  expect validate(sample) == 3
+}
+
+test "validate finds a child that overruns its parent but not the buffer" {
+  var bytes = copy sample
+  bytes[8] = 8  // The leaf now seems to end just where the buffer does.
+  expect Cursor(bytes).count() == 2
+  expect validate(bytes) fails :overrun(6)
+}
+
+test "nesting can be far deeper than a call stack" {
+  depth = 200_000
+  var writer = Writer()
+  for _ in 0..depth { writer.open_group(1) }
+  for _ in 0..depth { writer.close() }
+  expect validate(writer.finish()) == depth
+}
