@@ -1,0 +1,185 @@
+// Compares the package with a plain version of the format, which builds trees and copies freely.
+import knitpack { Cursor, Tag, Writer }
+
+type Node = leaf(Tag, List<u8>) | group(Tag, List<Node>)
+
+fn plain_item(word: Int, value: List<u8>) -> List<u8> {
+  var bytes: List<u8> = [u8(word % 256), u8(word / 256)]
+  for place in 0..4 { bytes.push(u8(value.size / 256.pow(place) % 256)) }
+  bytes + value
+}
+
+fn plain_encode(nodes: [Node]) -> List<u8> {
+  nodes.flat_map(node => match node {
+    :leaf(tag, value) => plain_item(tag, value)
+    :group(tag, children) => plain_item(tag + 32_768, plain_encode(children))
+  })
+}
+
+fn plain_decode(bytes: [u8]) -> List<Node>? {
+  var nodes = List<Node>(), at = 0
+  while at < bytes.size {
+    header = try bytes.slice(at, at + 6)
+    word = Int(header[0]) + 256 * Int(header[1])
+    var length = 0
+    for byte in reverse header[2..] { length = length * 256 + byte }
+    value = try bytes.slice(at + 6, at + 6 + length)
+    if word < 32_768 {
+      nodes.push(:leaf(word, copy value))
+    } else {
+      nodes.push(:group(word - 32_768, try plain_decode(value)))
+    }
+
+    at += 6 + length
+  }
+
+  nodes
+}
+
+fn count_nodes(nodes: [Node]) -> Int {
+  nodes.sum(node => if node is :group(_, children) { 1 + count_nodes(children) } else { 1 })
+}
+
+fn write_nodes(edit writer: Writer, nodes: [Node]) {
+  for node in nodes {
+    match node {
+      :leaf(tag, value) => writer.put(tag, value)
+      :group(tag, children) => {
+        writer.open_group(tag)
+        write_nodes(edit writer, children)
+        writer.close()
+      }
+    }
+  }
+}
+
+// Reads with the real cursors, and checks that each value is where its item says in the buffer.
+fn read_nodes(buffer: [u8], cursor: Cursor) -> List<Node> {
+  var nodes = List<Node>()
+  for item in copy cursor {
+    expect item.value == buffer[item.offset + 6..item.offset + 6 + item.value.size]
+    if item.is_group {
+      nodes.push(:group(item.tag, read_nodes(buffer, item.enter())))
+    } else {
+      nodes.push(:leaf(item.tag, copy item.value))
+    }
+  }
+
+  nodes
+}
+
+fn expect_same_reading(bytes: [u8]) {
+  if plain_decode(bytes) is some(nodes) {
+    expect read_nodes(bytes, Cursor(bytes)) == nodes
+    expect knitpack.validate(bytes) == count_nodes(nodes)
+  } else {
+    expect read_nodes(bytes, Cursor(bytes)) fails :cut_off(_) | :overrun(_)
+    expect knitpack.validate(bytes) fails :cut_off(_) | :overrun(_)
+  }
+}
+
+test "a tree reads back with the same values and nesting" (nodes: List<Node>) {
+  var writer = Writer()
+  write_nodes(edit writer, nodes)
+  bytes = writer.finish()
+  expect bytes == plain_encode(nodes)
+  expect read_nodes(bytes, Cursor(bytes)) == nodes
+}
+
+test "any bytes are read as the plain version reads them" (bytes: List<u8>) {
+  expect_same_reading(bytes)
+}
+
+test "a damaged tree is read as the plain version reads it" (
+  nodes: List<Node>,
+  changes: List<(u16, u8)>,
+) {
+  var bytes = plain_encode(nodes)
+  if bytes.is_empty() { return }
+  for (place, byte) in changes {
+    bytes[Int(place) % bytes.size] = byte
+    expect_same_reading(bytes)
+  }
+}
+
+test "every change of one byte in a small tree is read as the plain version reads it" {
+  inner: Node = :group(2, [:leaf(3, [0; 6]), :group(4, [])])
+  original = plain_encode([:group(1, [inner, :leaf(5, [1])]), :leaf(6, [])])
+  for place in 0..original.size {
+    for byte in 0..256 {
+      var bytes = copy original
+      bytes[place] = u8(byte)
+      expect_same_reading(bytes)
+    }
+  }
+}
+
+test "an item that's cut anywhere is an error" (node: Node) {
+  bytes = plain_encode([node])
+  for size in 1..bytes.size {
+    expect Cursor(bytes[..size]).first() fails :cut_off(0) | :overrun(0)
+  }
+}
+
+type Step = put(Tag, List<u8>) | open_group(Tag) | open_leaf(Tag) | append(List<u8>) | close
+
+// The plain writer keeps each open item's value apart, and wraps it in a header when it closes.
+type Frame { word: Int, value: List<u8> }
+
+// Returns the bytes that these calls should give, or none if the writer should refuse.
+fn plain_write(steps: [Step], limit: Int) -> List<u8>? {
+  var frames: List<Frame> = [Frame { word: 32_768, value: [] }]
+  for step in steps {
+    is_in_leaf = frames[frames.size - 1].word < 32_768
+    if step is not :close and is_in_leaf != (step is :append(_)) { return none }
+    match step {
+      :put(tag, value) => frames.push(Frame { word: tag, value })
+      :open_group(tag) => frames.push(Frame { word: tag + 32_768, value: [] })
+      :open_leaf(tag) => frames.push(Frame { word: tag, value: [] })
+      :append(more) => frames[frames.size - 1].value.extend(more)
+      :close => {}
+    }
+
+    if step is :put(_, _) | :close {
+      done = try frames.pop()
+      if frames.is_empty() or done.value.size > limit { return none }
+      frames[frames.size - 1].value.extend(plain_item(done.word, done.value))
+    }
+  }
+
+  if frames.size == 1 { frames[0].value } else { none }
+}
+
+fn expect_same_writing(steps: [Step], limit: u8) {
+  var writer = Writer(limit)
+  for step in steps {
+    match step {
+      :put(tag, value) => writer.put(tag, value)
+      :open_group(tag) => writer.open_group(tag)
+      :open_leaf(tag) => writer.open_leaf(tag)
+      :append(more) => writer.append(more)
+      :close => writer.close()
+    }
+  }
+
+  if plain_write(steps, limit) is some(bytes) {
+    expect writer.finish() == bytes
+  } else {
+    expect writer.finish() fails _
+  }
+}
+
+test "any calls are accepted or refused as by the plain writer" (steps: List<Step>, limit: u8) {
+  for size in 0..=steps.size { expect_same_writing(steps[..size], limit) }
+}
+
+// Generated calls are seldom balanced, so this tries every short series.
+test "every series of up to six calls is treated as by the plain writer" {
+  choices: List<Step> = [:put(1, [9]), :open_group(2), :open_leaf(3), :append([8, 7]), :close]
+  limit: u8 = each(0, 2, 7, 13, 255)
+  for size in 0..=6 {
+    for number in 0..5.pow(size) {
+      expect_same_writing(List.filled_by(size, i => choices[number / 5.pow(i) % 5]), limit)
+    }
+  }
+}
