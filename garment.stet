@@ -1,21 +1,28 @@
 // The knitting machine's items. The fields of a leaf follow one another with no padding.
 //
+//   1  garment      group  a name, then panels. Garments are a buffer's top-level items
+//   2  panel        group  a name, then charts, yarn changes and shapings in any order
+//   3  name         leaf   text
 //   4  chart        leaf   first row u16, width u16, then a symbol for each stitch, row by row
 //   5  yarn change  leaf   row u16, carrier u8, then the yarn's name
 //   6  shaping      leaf   row u16, left i16, right i16, then a note
 //
-// Text is UTF-8, and runs to the end of its leaf.
+// Text is UTF-8, and runs to the end of its leaf. An item with any other tag may be anywhere, and
+// is skipped. Reading allocates nothing, and every text and chart is a slice of the buffer.
 
 pub module
 
-import ./knitpack { Item, Tag, Writer }
+import ./knitpack { Cursor, Item, ReadError, Tag, Writer }
 
 must not panic
 
-pub table Kind | tag: Tag {
-  chart        | 4
-  yarn_change  | 5
-  shaping      | 6
+pub table Kind | tag: Tag | is_group: Bool {
+  garment      | 1        | true
+  panel        | 2        | true
+  name         | 3        | false
+  chart        | 4        | false
+  yarn_change  | 5        | false
+  shaping      | 6        | false
 }
 
 pub table Stitch | symbol: u8 {
@@ -40,6 +47,17 @@ pub data Shaping { row: u16, left: i16, right: i16, note: Str }
 
 pub type Instruction = chart(Chart) | yarn_change(YarnChange) | shaping(Shaping)
 
+// A panel to write.
+pub data Panel { name: Str, instructions: List<Instruction> }
+
+// A garment and a panel that were read. Their contents are decoded as you loop over them.
+pub type GarmentView { pub readonly name: Str, contents: Cursor }
+pub type PanelView { pub readonly name: Str, contents: Cursor }
+
+pub type Garments { cursor: Cursor }
+pub type Panels { cursor: Cursor }
+pub type Instructions { cursor: Cursor }
+
 pub type ChartError = not_rectangular | unknown_stitch(Size)  // This has the symbol's index.
 
 ChartError is Shown {
@@ -52,12 +70,14 @@ ChartError is Shown {
 }
 
 // Each case has the offset in the whole buffer of the item at fault.
-pub type PatternError = malformed(Size)
+pub type PatternError = malformed(Size) | misplaced(Size) | unnamed(Size)
 
 PatternError is Shown {
   fn text(self) -> Text {
     match self {
       :malformed(offset) => "the item at byte {offset} doesn't hold what its tag calls for"
+      :misplaced(offset) => "the item at byte {offset} doesn't belong where it is"
+      :unnamed(offset) => "the garment or panel at byte {offset} doesn't begin with a name"
     }
   }
 }
@@ -74,11 +94,27 @@ pub fn Chart.height(self) -> Size { @symbols.size / @width }
 
 // Returns none outside the chart. Both numbers count from 0.
 pub fn Chart.stitch(self, row: Int, column: Int) -> Stitch? {
+  claim never allocates
+
   if not (0 <= row < @height() and 0 <= column < @width) { return none }
   symbol = @symbols[row * @width + column]
   Stitch.all.first_where(stitch => stitch.symbol == symbol)
 }
 
+pub fn write(edit writer: Writer, name: Str, panels: [Panel]) {
+  writer.open_group(Kind.garment.tag)
+  writer.put(Kind.name.tag, name)
+  for panel in panels {
+    writer.open_group(Kind.panel.tag)
+    writer.put(Kind.name.tag, panel.name)
+    for instruction in panel.instructions { write_instruction(edit writer, instruction) }
+    writer.close()
+  }
+
+  writer.close()
+}
+
+// Writes one instruction. Use it in a panel that you opened yourself, as to add items of your own.
 pub fn write_instruction(edit writer: Writer, instruction: Instruction) {
   match instruction {
     :chart(chart) => {
@@ -105,14 +141,84 @@ pub fn write_instruction(edit writer: Writer, instruction: Instruction) {
   writer.close()
 }
 
-fn read_instruction(kind: Kind, item: Item) -> Instruction fails PatternError {
-  instruction: Instruction? = match kind {
-    :chart => read_chart(item.value)
-    :yarn_change => read_yarn_change(item.value)
-    :shaping => read_shaping(item.value)
+// Returns the garments in a buffer, to loop over.
+pub fn read(buffer: [u8]) -> Garments {
+  claim never allocates
+
+  Garments { cursor: Cursor(buffer) }
+}
+
+pub fn GarmentView.panels(self) -> Panels {
+  claim never allocates
+
+  Panels { cursor: @contents }
+}
+
+pub fn PanelView.instructions(self) -> Instructions {
+  claim never allocates
+
+  Instructions { cursor: @contents }
+}
+
+pub Garments is Iterator {
+  fn next(edit self) -> GarmentView? fails ReadError | PatternError {
+    claim never allocates
+    claim terminates
+
+    (name, contents) = try next_named_group(edit @cursor, :garment)
+    GarmentView { name, contents }
+  }
+}
+
+pub Panels is Iterator {
+  fn next(edit self) -> PanelView? fails ReadError | PatternError {
+    claim never allocates
+    claim terminates
+
+    (name, contents) = try next_named_group(edit @cursor, :panel)
+    PanelView { name, contents }
+  }
+}
+
+pub Instructions is Iterator {
+  fn next(edit self) -> Instruction? fails ReadError | PatternError {
+    claim never allocates
+    claim terminates
+
+    (kind, item) = try next_familiar(edit @cursor)
+    instruction = match kind {
+      :chart => read_chart(item.value)
+      :yarn_change => read_yarn_change(item.value)
+      :shaping => read_shaping(item.value)
+      :garment | :panel | :name => fail PatternError.misplaced(item.offset)
+    }
+
+    some(instruction else fail PatternError.malformed(item.offset))
+  }
+}
+
+// Skips to the next item whose tag is one of ours. Callers refuse one that's in the wrong place,
+// since skipping it would silently leave out a piece of the garment.
+fn next_familiar(edit cursor: Cursor) -> (Kind, Item)? fails ReadError | PatternError {
+  while cursor.next() is some(item) {
+    kind = Kind.all.first_where(kind => kind.tag == item.tag) else continue
+    if item.is_group != kind.is_group { fail PatternError.malformed(item.offset) }
+    return (kind, item)
   }
 
-  instruction else fail :malformed(item.offset)
+  none
+}
+
+// Returns the next garment's or panel's name, and a cursor on the items that follow the name.
+fn next_named_group(edit cursor: Cursor, expected: Kind) -> (Str, Cursor)?
+    fails ReadError | PatternError {
+  (kind, group) = try next_familiar(edit cursor)
+  if kind != expected { fail PatternError.misplaced(group.offset) }
+
+  var inside = group.enter()
+  some((:name, item)) = next_familiar(edit inside) else fail PatternError.unnamed(group.offset)
+  name = item.value.utf8() else fail PatternError.malformed(item.offset)
+  (name, inside)
 }
 
 fn read_chart(value: [u8]) -> Instruction? {

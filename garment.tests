@@ -1,24 +1,20 @@
-import ./knitpack { Cursor }
-
 fn written(instruction: Instruction) -> List<u8> {
   var writer = Writer()
   write_instruction(edit writer, instruction)
   writer.finish()
 }
 
-fn expect_layout(instruction: Instruction, kind: Kind, bytes: [u8]) {
+fn expect_layout(instruction: Instruction, bytes: [u8]) {
   expect written(instruction) == bytes
-  expect read_instruction(kind, Cursor(bytes).first() else panic("no item")) == instruction
+  expect Instructions { cursor: Cursor(bytes) }.list() == [instruction]
 }
 
 test "each instruction has the layout that was worked out by hand" {
-  expect_layout(:chart(Chart(258, 2, ".-o/")), :chart, [
-    4, 0, 8, 0, 0, 0, 2, 1, 2, 0, '.', '-', 'o', '/',
-  ])
-  expect_layout(:yarn_change(YarnChange { row: 3, carrier: 9, yarn: "é" }), :yarn_change, [
+  expect_layout(:chart(Chart(258, 2, ".-o/")), [4, 0, 8, 0, 0, 0, 2, 1, 2, 0, '.', '-', 'o', '/'])
+  expect_layout(:yarn_change(YarnChange { row: 3, carrier: 9, yarn: "é" }), [
     5, 0, 5, 0, 0, 0, 3, 0, 9, 0xc3, 0xa9,
   ])
-  expect_layout(:shaping(Shaping { row: 7, left: -2, right: 256, note: "V" }), :shaping, [
+  expect_layout(:shaping(Shaping { row: 7, left: -2, right: 256, note: "V" }), [
     6, 0, 7, 0, 0, 0, 7, 0, 0xfe, 0xff, 0, 1, 'V',
   ])
 }
@@ -55,6 +51,121 @@ test "a value that doesn't fit its tag is refused" {
     var writer = Writer()
     writer.put(kind.tag, value)
     bytes = writer.finish()
-    expect read_instruction(kind, try Cursor(bytes).first()) fails :malformed(0)
+    expect Instructions { cursor: Cursor(bytes) }.first() fails PatternError.malformed(0)
+  }
+}
+
+// Reads everything, and returns each garment's name and panels.
+fn read_all(bytes: [u8]) -> List<(Str, List<Panel>)> {
+  read(bytes).map(
+    garment => (
+      garment.name,
+      garment.panels()
+        .map(panel => Panel { name: panel.name, instructions: panel.instructions().list() }),
+    )
+  )
+}
+
+// An instruction that owns its data, so that it can be generated. A chart is one row or one column.
+type Plan = chart(u16, Bool) | yarn_change(u16, u8, Text) | shaping(u16, i16, i16, Text)
+
+test "garments read back as they were written" (
+  name: Text,
+  plans: List<(Text, List<Plan>)>,
+  stitches: List<Stitch>,
+) {
+  symbols = [Stitch.knit.symbol] + stitches.map(stitch => stitch.symbol)
+  panels = plans.map(((panel_name, steps)) => Panel {
+    name: panel_name,
+    instructions: steps.map(step => match step {
+      :chart(row, is_wide) =>
+        Instruction.chart(Chart(row, if is_wide { u16(symbols.size) } else { 1 }, symbols))
+      :yarn_change(row, carrier, yarn) => Instruction.yarn_change(YarnChange { row, carrier, yarn })
+      :shaping(row, left, right, note) => Instruction.shaping(Shaping { row, left, right, note })
+    }),
+  })
+
+  var writer = Writer()
+  write(edit writer, name, panels)
+  write(edit writer, "", [])
+  bytes = writer.finish()
+  expect read_all(bytes) == [(name[..], panels), ("", [])]
+}
+
+const cuff: Shaping = Shaping { row: 4, left: 1, right: 1, note: "cuff" }
+
+// Writes a garment with one panel, and calls `insert` with the number of each gap between items.
+fn mitten_with(insert: fn(edit Writer, Int)) -> List<u8> {
+  var writer = Writer()
+  insert(edit writer, 0)
+  writer.open_group(Kind.garment.tag)
+  insert(edit writer, 1)
+  writer.put(Kind.name.tag, "mitten")
+  insert(edit writer, 2)
+  writer.open_group(Kind.panel.tag)
+  insert(edit writer, 3)
+  writer.put(Kind.name.tag, "palm")
+  insert(edit writer, 4)
+  write_instruction(edit writer, :shaping(cuff))
+  insert(edit writer, 5)
+  writer.close()
+  insert(edit writer, 6)
+  writer.close()
+  insert(edit writer, 7)
+  writer.finish()
+}
+
+test "unfamiliar items are skipped wherever they are, with all that they hold" {
+  bytes = mitten_with((edit writer, _) => {
+    writer.put(0, [0xff; 3])
+    writer.open_group(0x101)
+    writer.put(Kind.name.tag, "decoy")
+    writer.close()
+  })
+
+  expect read_all(bytes) == [("mitten", [Panel { name: "palm", instructions: [:shaping(cuff)] }])]
+}
+
+test "an instruction that's outside a panel, or before a name, is refused" {
+  (place, error) = each(
+    (0, PatternError.misplaced(0)),
+    (1, PatternError.unnamed(0)),
+    (2, PatternError.misplaced(18)),
+    (3, PatternError.unnamed(18)),
+    (6, PatternError.misplaced(50)),
+    (7, PatternError.misplaced(50)),
+  )
+
+  bytes = mitten_with((edit writer, gap) => {
+    if gap == place { write_instruction(edit writer, :shaping(cuff)) }
+  })
+
+  _ = read_all(bytes) catch PatternError(found) {
+    expect found == error
+    return
+  }
+
+  expect false
+}
+
+test "a second name is refused" {
+  bytes = mitten_with((edit writer, gap) => {
+    if gap == 4 { writer.put(Kind.name.tag, "back") }
+  })
+
+  expect read_all(bytes) fails PatternError.misplaced(34)
+}
+
+test "a garment is a group that begins with a name in UTF-8" {
+  expect read_all([1, 0, 0, 0, 0, 0]) fails PatternError.malformed(0)
+  expect read_all([1, 0x80, 0, 0, 0, 0]) fails PatternError.unnamed(0)
+  expect read_all([1, 0x80, 6, 0, 0, 0, 3, 0x80, 0, 0, 0, 0]) fails PatternError.malformed(6)
+  expect read_all([1, 0x80, 7, 0, 0, 0, 3, 0, 1, 0, 0, 0, 0xff]) fails PatternError.malformed(6)
+}
+
+test "a garment that's cut anywhere is an error" {
+  bytes = mitten_with((edit _, _) => {})
+  for size in 1..bytes.size {
+    expect read_all(bytes[..size]) fails ReadError.cut_off(0) | ReadError.overrun(0)
   }
 }
