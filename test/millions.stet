@@ -1,0 +1,69 @@
+// Writes five million items, reads them back in each way, and prints how long that took.
+import knitpack { Cursor, Writer }
+import knitpack/garment { Chart, Instruction, Panel, Shaping, YarnChange }
+
+const garments = 5000
+const panels_per_garment = 10
+const rounds_per_panel = 33  // Each round is a yarn change, a chart and a shaping.
+const items = garments * (2 + panels_per_garment * (2 + 3 * rounds_per_panel))
+
+fn write_wardrobe() -> List<u8> {
+  var instructions = List<Instruction>()
+  for round in 0..rounds_per_panel {
+    row = u16(round)
+    instructions.push(:yarn_change(YarnChange { row, carrier: 1, yarn: "navy wool" }))
+    instructions.push(:chart(Chart(row, 4, "..----..")))
+    instructions.push(:shaping(Shaping { row, left: -1, right: 1, note: "slope" }))
+  }
+
+  panels = List.filled(panels_per_garment, Panel { name: "sleeve", instructions })
+  var writer = Writer()
+  for _ in 0..garments { garment.write(edit writer, "sweater", panels) }
+  writer.finish()
+}
+
+fn count_items(cursor: Cursor) -> Int {
+  var count = 0
+  for item in copy cursor {
+    count += if item.is_group { 1 + count_items(item.enter()) } else { 1 }
+  }
+
+  count
+}
+
+fn sum_rows(bytes: [u8]) -> Int {
+  var sum = 0
+  for each_garment in garment.read(bytes) {
+    for panel in each_garment.panels() {
+      for instruction in panel.instructions() {
+        sum += match instruction {
+          :chart(chart) => Int(chart.first_row)
+          :yarn_change(change) => Int(change.row)
+          :shaping(shaping) => Int(shaping.row)
+        }
+      }
+    }
+  }
+
+  sum
+}
+
+fn time_reading<E>(name: Str, expected: Int, read: fn() -> Int fails E) fails E {
+  start = Clock.monotonic()
+  answer = read()
+  elapsed = Clock.monotonic() - start
+  Console.print("{name}: {elapsed}")
+  if answer != expected { panic("the answer is {answer}, and should be {expected}") }
+  if elapsed > 5s { panic("a few million items should take seconds at most") }
+}
+
+fn main() {
+  start = Clock.monotonic()
+  bytes = write_wardrobe()
+  Console.print("write {items} items in {bytes.size} bytes: {Clock.monotonic() - start}")
+
+  rows_per_panel = 3 * rounds_per_panel * (rounds_per_panel - 1) / 2
+  time_reading("walk", items, () => count_items(Cursor(bytes)))
+  time_reading("validate", items, () => knitpack.validate(bytes))
+  time_reading("decode", garments * panels_per_garment * rows_per_panel, () => sum_rows(bytes))
+}
