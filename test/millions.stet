@@ -23,6 +23,8 @@ fn write_wardrobe() -> List<u8> {
 }
 
 fn count_items(cursor: Cursor) -> Int {
+  max_depth 3  // The levels are garments, panels and instructions.
+
   var count = 0
   for item in copy cursor {
     count += if item.is_group { 1 + count_items(item.enter()) } else { 1 }
