@@ -156,11 +156,22 @@ spec fn length_field(n: Int) -> [u8] {
   [u8.wrap(n), u8.wrap(n / 0x100), u8.wrap(n / 0x1_0000), u8.wrap(n / 0x100_0000)]
 }
 
-spec fn header(tag: Tag, is_group: Bool, length: Int) -> [u8] {
+internal spec fn header(tag: Tag, is_group: Bool, length: Int) -> [u8] {
   [u8(tag % 256), u8(tag / 256 + if is_group { 128 } else { 0 })] + length_field(length)
 }
 
-spec fn Writer.takes_items(self) -> Bool { @problem is none and not @is_in_leaf() }
+internal spec fn Writer.written(self) -> [u8] { @bytes }
+
+internal spec fn Writer.limit(self) -> Int { @length_limit }
+
+// Whether nothing has gone wrong so far.
+internal spec fn Writer.is_sound(self) -> Bool { @problem is none }
+
+internal spec fn Writer.has_same_open_items(self, other: Writer) -> Bool {
+  @open_items == other.open_items
+}
+
+internal spec fn Writer.takes_items(self) -> Bool { @problem is none and not @is_in_leaf() }
 
 spec fn has_opened(before: Writer, after: Writer, tag: Tag, is_group: Bool) -> Bool {
   if not before.takes_items() { return after.problem is not none }
