@@ -10,3 +10,11 @@
 4. The writer gives me no bytes while an item is open, or if one was too long for its length field.
 5. An item that I don't know is skipped whole, and doesn't change how the rest is read.
 6. Reading copies nothing and allocates nothing, and a few million items take seconds at most.
+
+## Other rules
+- After `finish` is refused for an open item, the caller can close it and finish. Any other refusal is final for that writer, and names the first thing that went wrong.
+- A writer that has finished is empty, and can be used again.
+- A cursor that fails stays where it is, and fails again if it's asked again. Damage inside a group doesn't stop the group from being skipped.
+- An item with one of the knitting tags is refused, and not skipped, if it's in the wrong place, is a second name, or is a leaf where a group belongs or the reverse.
+- A chart needs one or more whole rows, and one with an unknown stitch is refused.
+- Names and notes may be empty, as may a garment or a panel. Instructions keep the order that they were written in, and nothing checks that their rows are in order or that they can be knitted.

@@ -1,2 +1,107 @@
 # knitpack
-A nested tag-length-value format for an invented knitting machine, as a Stet package.
+A nested tag-length-value format for an invented knitting machine, as a Stet package. The writer works in one pass, and fills in each item's length when the item closes. Cursors step into items or skip them, and return values as slices of your buffer.
+
+Add it to your project with `stet add PATH/TO/THIS/FOLDER knit/knitpack`. demo/main.stet is a whole program to start from, and `stet build demo/main.stet -o tmp/demo && tmp/demo` runs it.
+
+## Garments
+```stet
+import knit/knitpack { Writer }
+import knit/knitpack/garment { Chart, Panel, Shaping, YarnChange }
+
+fn main() {
+  var writer = Writer()
+  garment.write(edit writer, "Scarf", [
+    Panel {
+      name: "body",
+      instructions: [
+        :yarn_change(YarnChange { row: 0, carrier: 1, yarn: "red wool" }),
+        :chart(Chart(0, 2, ".--.")),  // From row 0 and two stitches wide, so it's two rows high.
+        :shaping(Shaping { row: 300, left: -2, right: -2, note: "taper" }),
+      ],
+    },
+  ])
+
+  bytes = writer.finish()
+
+  for scarf in garment.read(bytes) {
+    for panel in scarf.panels() {
+      for instruction in panel.instructions() {
+        match instruction {
+          :yarn_change(change) => Console.print("{panel.name}: use {change.yarn}")
+          :chart(chart) => Console.print("{panel.name}: {chart.width} by {chart.height()} chart")
+          :shaping(shaping) => Console.print("{panel.name}: {shaping.note} at row {shaping.row}")
+        }
+      }
+    }
+  }
+}
+```
+A loop fails when it reaches a bad item, and the error has that item's offset in the buffer. If you mustn't act on part of a bad pattern, loop over all of it once first, which is cheap.
+
+## Items of your own
+```stet
+import knit/knitpack { Cursor, Writer }
+
+fn main() {
+  var writer = Writer()
+  writer.open_group(100)
+  writer.put(101, "hello")
+  writer.put(999, "the reader below skips this")
+  writer.close()
+  bytes = writer.finish()
+
+  for group in Cursor(bytes) {
+    for item in group.enter() {
+      if item.tag == 101 { Console.print(item.value.utf8_lossy()) }
+    }
+  }
+}
+```
+
+| Call | What it does |
+|-|-|
+| `Writer(length_limit)` | Makes a writer. Leave out the limit unless the receiver needs a lower one than the format's. |
+| `writer.put(tag, value)` | Writes a leaf, which is an item that holds bytes. |
+| `writer.open_leaf(tag)`, `writer.append(bytes)` | Write a leaf in pieces. |
+| `writer.open_group(tag)` | Opens a group, which is an item that holds items. |
+| `writer.close()` | Closes the innermost open item. |
+| `writer.finish()` | Returns the bytes. It fails if an item is open or was too long, or if calls came in the wrong order. No other call of the writer fails. |
+| `Cursor(bytes)` | Makes a cursor on the top-level items. Loop over it, or call `next()`. To skip an item, ignore it. |
+| `item.tag`, `.is_group`, `.value`, `.offset` | Describe an item. |
+| `item.enter()` | Returns a cursor on a group's items, and fails for a leaf. |
+| `knitpack.validate(bytes)` | Checks the lengths at every depth, and counts the items. It doesn't look inside leaves. |
+
+The format has no limit on nesting. If you walk untrusted bytes by recursion, give your function a `max_depth`.
+
+## The format
+A buffer is a series of items. Numbers are little-endian, text is UTF-8, and there's no padding or checksum.
+
+| Bytes | Field |
+|-|-|
+| 2 | The tag, from 0 to 32,767. The top bit is set for a group. |
+| 4 | The value's length, up to 4 GiB less one byte. It doesn't count these six bytes. |
+| that many | The value. A group's value is a series of items. |
+
+| Tag | Item | Value |
+|-|-|-|
+| 1 | garment (group) | A name, then panels |
+| 2 | panel (group) | A name, then charts, yarn changes and shapings in any order |
+| 3 | name | Text |
+| 4 | chart | First row u16, width u16, then a symbol for each stitch, row by row |
+| 5 | yarn change | Row u16, carrier u8, then the yarn's name |
+| 6 | shaping | Row u16, stitches gained on the left i16 and on the right i16, then a note |
+
+The symbols are `.` knit, `-` purl, `v` slip, `o` yarn over, and `/` and `\` for decreases that lean right and left. Other tags are yours, and `garment.read` skips them wherever they are.
+
+## What's proved
+- Any tree of items that's written with `put`, `open_group` and `close` reads back with the same tags, values and nesting. With the default limit, the writer accepts the tree exactly when each item fits its length field (proved.stet).
+- Whatever the bytes are, a cursor returns only the item that the next header describes, from inside its parent. It fails exactly when that header is cut off or its length overruns the parent, and ends only at the parent's end.
+- `finish` fails exactly when an item is open or an earlier call went wrong, as by closing an item that's over the limit.
+- No call of the package can panic, short of running out of memory. (A tag or a limit that's outside its range is a bug in the caller, and is checked at run time where it's passed.)
+- Cursors, `validate` and the loops over garments, panels and instructions never allocate, and each of their calls ends.
+
+## What's only tested
+- That `validate` gives the right answer, and that leaves written in pieces read back. Both are compared with a plain version of the format.
+- That garments read back the same, that unfamiliar items in them are skipped, and that malformed ones are refused.
+- Which error is given, and its offset.
+- Speed. test/millions.stet writes five million items (88 MB) in about 70 ms, and walks, validates or decodes them in about 30 ms. slow/longest_item.stet tries a 4 GiB item.
