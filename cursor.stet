@@ -62,6 +62,9 @@ pub Cursor is Iterator {
         and @offset == old @offset + header_size + item.value.size
     }
 
+    // This shows that a caller's loop ends.
+    claim if succeeds { result is none or @rest.size < old @rest.size }
+    claim terminates
     claim never allocates
 
     if @rest.size < header_size {

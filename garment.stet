@@ -162,6 +162,7 @@ pub fn PanelView.instructions(self) -> Instructions {
 
 pub Garments is Iterator {
   fn next(edit self) -> GarmentView? fails ReadError | PatternError {
+    claim if succeeds { result is none or @cursor.rest.size < old @cursor.rest.size }
     claim never allocates
     claim terminates
 
@@ -172,6 +173,7 @@ pub Garments is Iterator {
 
 pub Panels is Iterator {
   fn next(edit self) -> PanelView? fails ReadError | PatternError {
+    claim if succeeds { result is none or @cursor.rest.size < old @cursor.rest.size }
     claim never allocates
     claim terminates
 
@@ -182,6 +184,7 @@ pub Panels is Iterator {
 
 pub Instructions is Iterator {
   fn next(edit self) -> Instruction? fails ReadError | PatternError {
+    claim if succeeds { result is none or @cursor.rest.size < old @cursor.rest.size }
     claim never allocates
     claim terminates
 
@@ -200,6 +203,8 @@ pub Instructions is Iterator {
 // Skips to the next item whose tag is one of ours. Callers refuse one that's in the wrong place,
 // since skipping it would silently leave out a piece of the garment.
 fn next_familiar(edit cursor: Cursor) -> (Kind, Item)? fails ReadError | PatternError {
+  claim if succeeds { result is none or cursor.rest.size < old cursor.rest.size }
+
   while cursor.next() is some(item) {
     kind = Kind.all.first_where(kind => kind.tag == item.tag) else continue
     if item.is_group != kind.is_group { fail PatternError.malformed(item.offset) }
@@ -212,6 +217,8 @@ fn next_familiar(edit cursor: Cursor) -> (Kind, Item)? fails ReadError | Pattern
 // Returns the next garment's or panel's name, and a cursor on the items that follow the name.
 fn next_named_group(edit cursor: Cursor, expected: Kind) -> (Str, Cursor)?
     fails ReadError | PatternError {
+  claim if succeeds { result is none or cursor.rest.size < old cursor.rest.size }
+
   (kind, group) = try next_familiar(edit cursor)
   if kind != expected { fail PatternError.misplaced(group.offset) }
 
