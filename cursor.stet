@@ -72,6 +72,7 @@ pub Cursor is Iterator {
       fail :cut_off(@offset)
     }
 
+    prefetch_ahead(@rest)
     end = header_size + Int(@rest.load_le32(2))
     if end > @rest.size { fail :overrun(@offset) }
 
@@ -128,6 +129,13 @@ pub fn validate(buffer: [u8]) -> Size fails ReadError {
 // Fails unless the rest of the cursor's parent is a series of whole items.
 fn check_siblings(cursor: Cursor) fails ReadError {
   for _ in copy cursor {}
+}
+
+// A header's place isn't known until the one before it has been read, so without this hint a walk
+// waits for memory every few items. It reads nothing, and may point past the end of the bytes.
+inline fn prefetch_ahead(bytes: [u8]) {
+  bytes.prefetch(prefetch_distance)
+  bytes.prefetch(prefetch_distance + cache_line)
 }
 
 spec fn stated_length(bytes: [u8]) -> Int {

@@ -17,6 +17,8 @@ pub const header_size = 6
 pub const max_length = 0xffff_ffff
 
 const group_bit = 0x8000
+const cache_line = 64
+const prefetch_distance = 3072
 
 pub type Tag = Int where 0 <= it < group_bit
 pub type Length = Int where 0 <= it <= max_length
