@@ -104,11 +104,48 @@ pub fn Item.enter(self) -> Cursor fails ReadError {
 
 // Checks every item at every depth, and returns how many there are. A cursor only finds damage when
 // it gets there, so call this first if you mustn't act on part of a damaged buffer. It takes linear
-// time and no stack, however deep the nesting is.
+// time and a small, fixed amount of stack, however deep the nesting is.
 pub fn validate(buffer: [u8]) -> Size fails ReadError {
   claim never allocates
   claim terminates
 
+  count_if_shallow(buffer) else count_at_any_depth(buffer)
+}
+
+// Reads each header once, in order. Returns none if the buffer is damaged, or if its groups are
+// nested more than `shallow_depth` deep.
+fn count_if_shallow(buffer: [u8]) -> Size? {
+  var outer_ends: [Size; shallow_depth] = [0; shallow_depth], depth = 0
+  var count: Size = 0, at: Size = 0, end: Size = buffer.size
+  loop {
+    invariant end <= buffer.size and at <= buffer.size
+    invariant every level in 0..shallow_depth { outer_ends[level] <= buffer.size }
+    decreases buffer.size - at + depth
+
+    while at + header_size <= end {
+      prefetch_ahead(buffer[at..])
+      is_group = buffer.load_le16(at) >= group_bit
+      next = at + header_size + Int(buffer.load_le32(at + 2))
+      if next > end { return none }
+      count += 1
+      if is_group {
+        if depth == shallow_depth { return none }
+        outer_ends[depth] = end
+        (depth, at, end) = (depth + 1, at + header_size, next)
+      } else {
+        at = next
+      }
+    }
+
+    if at != end { return none }
+    if depth == 0 { return count }
+    depth -= 1
+    end = outer_ends[depth]
+  }
+}
+
+// Reads each header twice, and so needs no stack. This is what decides which error is given.
+fn count_at_any_depth(buffer: [u8]) -> Size fails ReadError {
   // Each item is checked with its siblings before the loop reaches it. That shows that they fill
   // their parent exactly, so the next header always follows directly, and the loop needn't remember
   // where any parent ends.

@@ -19,6 +19,7 @@ pub const max_length = 0xffff_ffff
 const group_bit = 0x8000
 const cache_line = 64
 const prefetch_distance = 3072
+const shallow_depth = 16  // `validate` is quickest on groups that are nested no deeper than this.
 
 pub type Tag = Int where 0 <= it < group_bit
 pub type Length = Int where 0 <= it <= max_length

@@ -1,5 +1,5 @@
 // Compares the package with a plain version of the format, which builds trees and copies freely.
-import knitpack { Cursor, Tag, Writer }
+import knitpack { Cursor, ReadError, Tag, Writer }
 
 type Node = leaf(Tag, List<u8>) | group(Tag, List<Node>)
 
@@ -34,6 +34,25 @@ fn plain_decode(bytes: [u8]) -> List<Node>? {
   }
 
   nodes
+}
+
+// Returns the error that `validate` should give. A parent's items are all checked before any of
+// them is entered.
+fn plain_fault(bytes: [u8], start: Size, end: Size) -> ReadError? {
+  var groups = List<(Size, Size)>(), at = start
+  while at < end {
+    if end - at < 6 { return :cut_off(at) }
+    next = at + 6 + Int(bytes.load_le32(at + 2))
+    if next > end { return :overrun(at) }
+    if bytes[at + 1] >= 128 { groups.push((at + 6, next)) }
+    at = next
+  }
+
+  for (from, to) in groups {
+    if plain_fault(bytes, from, to) is some(fault) { return fault }
+  }
+
+  none
 }
 
 fn count_nodes(nodes: [Node]) -> Int {
@@ -75,6 +94,10 @@ fn expect_same_reading(bytes: [u8]) {
   } else {
     expect read_nodes(bytes, Cursor(bytes)) fails :cut_off(_) | :overrun(_)
     expect knitpack.validate(bytes) fails :cut_off(_) | :overrun(_)
+    _ = knitpack.validate(bytes) catch ReadError(fault) {
+      expect plain_fault(bytes, 0, bytes.size) == fault
+      return
+    }
   }
 }
 
@@ -109,6 +132,21 @@ test "every change of one byte in a small tree is read as the plain version read
     for byte in 0..256 {
       var bytes = copy original
       bytes[place] = u8(byte)
+      expect_same_reading(bytes)
+    }
+  }
+}
+
+// `validate` changes its method at some depth, which these trees are meant to pass.
+test "a deep tree is read as the plain version reads it, whichever length is wrong" {
+  var nodes = List<Node>()
+  for _ in 0..24 {
+    nodes = [:group(1, nodes), :leaf(2, [7])]
+    original = plain_encode(nodes)
+    expect_same_reading(original)
+    for place in 2..original.size / 2 by 6 {
+      var bytes = copy original
+      bytes[place] +%= 1
       expect_same_reading(bytes)
     }
   }
