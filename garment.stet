@@ -36,6 +36,15 @@ pub table Stitch | symbol: u8 {
 
 const stitch_symbols = ascii_set_where(c => Stitch.all.any(stitch => stitch.symbol == c))
 
+// `Chart.new` refuses a byte that isn't a stitch's symbol, so the entries for those are never used.
+const stitch_by_symbol = index_stitches()
+
+fn index_stitches() -> [Stitch; 256] {
+  var stitches = [Stitch.knit; 256]
+  for stitch in Stitch.all { stitches[stitch.symbol] = stitch }
+  stitches
+}
+
 // A grid of stitches that's repeated across and up its panel, from `first_row` on.
 pub type Chart { pub readonly first_row: u16, pub readonly width: u16, pub readonly symbols: [u8] }
   where width > 0
@@ -93,12 +102,15 @@ pub fn Chart.new(first_row: u16, width: u16, symbols: [u8]) -> Chart fails Chart
 pub fn Chart.height(self) -> Size { @symbols.size / @width }
 
 // Returns none outside the chart. Both numbers count from 0.
-pub fn Chart.stitch(self, row: Int, column: Int) -> Stitch? {
+pub inline fn Chart.stitch(self, row: Int, column: Int) -> Stitch? {
   claim never allocates
 
-  if not (0 <= row < @height() and 0 <= column < @width) { return none }
-  symbol = @symbols[row * @width + column]
-  Stitch.all.first_where(stitch => stitch.symbol == symbol)
+  // With the tests apart, the compiler drops the ones that a caller's loops have already made.
+  if column >= @width { return none }
+  if row >= @height() { return none }
+  if row < 0 { return none }
+  if column < 0 { return none }
+  stitch_by_symbol[@symbols[row * @width + column]]
 }
 
 pub fn write(edit writer: Writer, name: Str, panels: [Panel]) {
