@@ -200,16 +200,25 @@ pub Instructions is Iterator {
     claim never allocates
     claim terminates
 
-    (kind, item) = try next_familiar(edit @cursor)
-    instruction = match kind {
-      :chart => read_chart(item.value)
-      :yarn_change => read_yarn_change(item.value)
-      :shaping => read_shaping(item.value)
-      :garment | :panel | :name => fail PatternError.misplaced(item.offset)
+    // Each kind returns by itself, so that it can jump straight to its arm of the caller's `match`.
+    while @cursor.next() is some(item) {
+      if is_leaf(item, :yarn_change) { return read_yarn_change(item) }
+      if is_leaf(item, :shaping) { return read_shaping(item) }
+      if is_leaf(item, :chart) { return read_chart(item) }
+      if kind_of(item) is not none { fail PatternError.misplaced(item.offset) }
     }
 
-    some(instruction else fail PatternError.malformed(item.offset))
+    none
   }
+}
+
+inline fn is_leaf(item: Item, kind: Kind) -> Bool { not item.is_group and item.tag == kind.tag }
+
+// Returns none if the item's tag isn't one of ours.
+inline fn kind_of(item: Item) -> Kind? fails PatternError {
+  kind = try Kind.all.first_where(kind => kind.tag == item.tag)
+  if item.is_group != kind.is_group { fail PatternError.malformed(item.offset) }
+  kind
 }
 
 // Skips to the next item whose tag is one of ours. Callers refuse one that's in the wrong place,
@@ -218,9 +227,7 @@ fn next_familiar(edit cursor: Cursor) -> (Kind, Item)? fails ReadError | Pattern
   claim if succeeds { result is none or cursor.rest.size < old cursor.rest.size }
 
   while cursor.next() is some(item) {
-    kind = Kind.all.first_where(kind => kind.tag == item.tag) else continue
-    if item.is_group != kind.is_group { fail PatternError.malformed(item.offset) }
-    return (kind, item)
+    if kind_of(item) is some(kind) { return (kind, item) }
   }
 
   none
@@ -240,28 +247,31 @@ fn next_named_group(edit cursor: Cursor, expected: Kind) -> (Str, Cursor)?
   (name, inside)
 }
 
-fn read_chart(value: [u8]) -> Instruction? {
-  if value.size < 4 { return none }
+inline fn read_chart(item: Item) -> Instruction fails PatternError {
+  value = item.value
+  if value.size < 4 { fail PatternError.malformed(item.offset) }
   :chart(Chart(value.load_le16(0), value.load_le16(2), value[4..]) catch ChartError(_) {
-    return none
+    fail PatternError.malformed(item.offset)
   })
 }
 
-fn read_yarn_change(value: [u8]) -> Instruction? {
-  if value.size < 3 { return none }
-  :yarn_change(YarnChange {
-    row: value.load_le16(0),
-    carrier: value[2],
-    yarn: try value[3..].utf8(),
-  })
+inline fn read_yarn_change(item: Item) -> Instruction fails PatternError {
+  yarn = text_from(item, 3)
+  :yarn_change(YarnChange { row: item.value.load_le16(0), carrier: item.value[2], yarn })
 }
 
-fn read_shaping(value: [u8]) -> Instruction? {
-  if value.size < 6 { return none }
+inline fn read_shaping(item: Item) -> Instruction fails PatternError {
+  note = text_from(item, 6)
   :shaping(Shaping {
-    row: value.load_le16(0),
-    left: i16.wrap(value.load_le16(2)),
-    right: i16.wrap(value.load_le16(4)),
-    note: try value[6..].utf8(),
+    row: item.value.load_le16(0),
+    left: i16.wrap(item.value.load_le16(2)),
+    right: i16.wrap(item.value.load_le16(4)),
+    note,
   })
+}
+
+// Returns the text that follows a leaf's other fields.
+inline fn text_from(item: Item, start: Size) -> Str fails PatternError {
+  if item.value.size < start { fail PatternError.malformed(item.offset) }
+  item.value[start..].utf8() else fail PatternError.malformed(item.offset)
 }
