@@ -172,7 +172,7 @@ fn check_siblings(cursor: Cursor) fails ReadError {
 // waits for memory every few items. It reads nothing, and may point past the end of the bytes.
 inline fn prefetch_ahead(bytes: [u8]) {
   bytes.prefetch(prefetch_distance)
-  bytes.prefetch(prefetch_distance + cache_line)
+  bytes.prefetch(prefetch_distance + 2 * cache_line)
 }
 
 spec fn stated_length(bytes: [u8]) -> Int {

@@ -12,7 +12,8 @@
 
 pub module
 
-import ./knitpack { Cursor, Item, ReadError, Tag, Writer }
+import masks
+import ./knitpack { Cursor, Item, ReadError, Tag, Writer, cache_line, prefetch_distance }
 
 must not panic
 
@@ -94,9 +95,50 @@ PatternError is Shown {
 // A stitch that isn't known is refused and not skipped, since the machine can't leave one out.
 pub fn Chart.new(first_row: u16, width: u16, symbols: [u8]) -> Chart fails ChartError {
   if width == 0 or symbols.is_empty() or symbols.size % width != 0 { fail :not_rectangular }
-  end = symbols.skip(0, stitch_symbols)
-  if end < symbols.size { fail :unknown_stitch(end) }
+  if not are_stitches(symbols) { fail :unknown_stitch(symbols.skip(0, stitch_symbols)) }
   Chart { first_row, width, symbols }
+}
+
+// Tests 256 bytes at a time, with no branch among them, so most charts take one pass. A block that
+// would run past the end is moved back, and tests some bytes again.
+simd fn are_stitches(symbols: [u8]) -> Bool {
+  if symbols.size < 32 { return symbols.skip(0, stitch_symbols) == symbols.size }
+
+  var is_good = [u8(255); 32], at: Size = 0
+  while at < symbols.size {
+    // A cursor prefetches only once for each item, which is too little for a long one.
+    for line in 0..4 {
+      symbols.prefetch(at + prefetch_distance + cache_line * (line + 1))
+    }
+
+    for block in 0..8 {
+      start = min(at + 32 * block, symbols.size - 32)
+      for k in 0..32 {
+        is_good[k] &= if is_stitch(symbols[start + k]) { 255 } else { 0 }
+      }
+    }
+
+    at = min(at + 256, symbols.size)
+  }
+
+  masks.bitmask_x32(k => is_good[k] >= 128) == 0xffff_ffff
+}
+
+// A table of 16 bytes is read by one vector instruction. The symbols all differ in their low four
+// bits, apart from a yarn over's.
+inline fn is_stitch(byte: u8) -> Bool {
+  (byte == symbol_by_low_bits[byte & 15]) | (byte == Stitch.yarn_over.symbol)
+}
+
+const symbol_by_low_bits = index_symbols()
+
+fn index_symbols() -> [u8; 16] {
+  var symbols = [Stitch.knit.symbol; 16]
+  for stitch in Stitch.all {
+    if stitch != :yarn_over { symbols[stitch.symbol & 15] = stitch.symbol }
+  }
+
+  symbols
 }
 
 pub fn Chart.height(self) -> Size { @symbols.size / @width }

@@ -17,8 +17,8 @@ pub const header_size = 6
 pub const max_length = 0xffff_ffff
 
 const group_bit = 0x8000
-const cache_line = 64
-const prefetch_distance = 3072
+internal const cache_line = 64
+internal const prefetch_distance = 3072
 const shallow_depth = 16  // `validate` is quickest on groups that are nested no deeper than this.
 
 pub type Tag = Int where 0 <= it < group_bit
