@@ -161,7 +161,11 @@ pub fn write(edit writer: Writer, name: Str, panels: [Panel]) {
   for panel in panels {
     writer.open_group(Kind.panel.tag)
     writer.put(Kind.name.tag, panel.name)
-    for instruction in panel.instructions { write_instruction(edit writer, instruction) }
+    for index, instruction in panel.instructions {
+      panel.instructions.prefetch(index + 64)
+      write_instruction(edit writer, instruction)
+    }
+
     writer.close()
   }
 
@@ -169,30 +173,21 @@ pub fn write(edit writer: Writer, name: Str, panels: [Panel]) {
 }
 
 // Writes one instruction. Use it in a panel that you opened yourself, as to add items of your own.
-pub fn write_instruction(edit writer: Writer, instruction: Instruction) {
+pub inline fn write_instruction(edit writer: Writer, instruction: Instruction) {
   match instruction {
-    :chart(chart) => {
-      writer.open_leaf(Kind.chart.tag)
-      writer.append(chart.first_row.le_bytes())
-      writer.append(chart.width.le_bytes())
-      writer.append(chart.symbols)
-    }
     :yarn_change(change) => {
-      writer.open_leaf(Kind.yarn_change.tag)
-      writer.append(change.row.le_bytes())
-      writer.append([change.carrier])
-      writer.append(change.yarn)
+      fields = u64(change.row) | u64(change.carrier) << 16
+      writer.put_with_fields(Kind.yarn_change.tag, fields, 3, change.yarn)
     }
     :shaping(shaping) => {
-      writer.open_leaf(Kind.shaping.tag)
-      writer.append(shaping.row.le_bytes())
-      writer.append(u16.wrap(shaping.left).le_bytes())
-      writer.append(u16.wrap(shaping.right).le_bytes())
-      writer.append(shaping.note)
+      sides = u64(u16.wrap(shaping.left)) | u64(u16.wrap(shaping.right)) << 16
+      writer.put_with_fields(Kind.shaping.tag, u64(shaping.row) | sides << 16, 6, shaping.note)
+    }
+    :chart(chart) => {
+      fields = u64(chart.first_row) | u64(chart.width) << 16
+      writer.put_with_fields(Kind.chart.tag, fields, 4, chart.symbols)
     }
   }
-
-  writer.close()
 }
 
 // Returns the garments in a buffer, to loop over.

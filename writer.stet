@@ -5,12 +5,16 @@ part of knitpack
 // Only `finish` can fail. The other methods remember the first thing that went wrong, so bytes that
 // are missing an item or have a wrong length can't get out, even if a caller checks nothing else.
 pub type Writer {
-  bytes: List<u8>,
-  open_items: List<OpenItem>,  // The innermost is last.
+  buffer: List<u8>,  // This has the `size` bytes that are written, and then some spare ones.
+  size: Size,
+  open_groups: List<OpenItem>,  // The innermost is last.
+  leaf: OpenItem?,              // This is the open leaf, inside which nothing else can open.
   length_limit: Length,
   problem: WriteError?,
 }
-  claim every item in @open_items { item.offset + header_size <= @bytes.size }
+  claim @size <= @buffer.size
+  claim every item in @open_groups { item.offset + header_size <= @size }
+  claim if @leaf is some(item) { item.offset + header_size <= @size }
 
   // Nothing makes the writer forget a problem.
   claim every method {
@@ -18,7 +22,15 @@ pub type Writer {
   }
   claim every method { @length_limit == old @length_limit }
 
-type OpenItem { tag: Tag, is_group: Bool, offset: Size }
+type OpenItem { tag: Tag, offset: Size }
+
+// With spare bytes, a leaf needs one test for room, and its header and fields can be stored as two
+// whole words, which may run past its end.
+const head_room = header_size + 8
+const min_spare = 64
+const max_spare = 2048
+
+internal type FieldsSize = Int where 0 <= it <= 8
 
 pub data TooLong { tag: Tag, length: Size, limit: Length }
 
@@ -44,110 +56,190 @@ WriteError is Shown {
 
 // Pass a `length_limit` if the receiver can't take items as long as the format allows.
 pub fn Writer.new(length_limit: Length = max_length) -> Writer {
-  claim result.bytes.size == 0 and result.open_items.size == 0
-  claim result.problem is none and result.length_limit == length_limit
+  tested claim result.size == 0 and result.open_groups.size == 0 and result.leaf is none
+  tested claim result.problem is none and result.length_limit == length_limit
 
-  Writer { bytes: [], open_items: [], length_limit, problem: none }
+  Writer { buffer: [], size: 0, open_groups: [], leaf: none, length_limit, problem: none }
 }
 
 // Writes a whole leaf.
 pub fn Writer.put(edit self, tag: Tag, value: [u8]) {
-  claim (@problem is none) == ((old self).takes_items() and value.size <= @length_limit)
-  claim if @problem is none {
-    @bytes == old @bytes + header(tag, false, value.size) + value
+  tested claim (@problem is none) == ((old self).takes_items() and value.size <= @length_limit)
+  tested claim if @problem is none {
+    @written() == (old self).written() + header(tag, false, value.size) + value
   }
 
-  claim @open_items == old @open_items
+  tested claim @has_same_open_items(old self)
 
-  if @is_in_leaf() { return @refuse(:item_in_leaf(tag)) }
-  if value.size > @length_limit {
-    return @refuse(:too_long(TooLong { tag, length: value.size, limit: @length_limit }))
+  @put_with_fields(tag, 0, 0, value)
+}
+
+// Writes a leaf whose value is the low `fields_size` bytes of `fields`, and then `tail`.
+internal inline fn Writer.put_with_fields(
+  edit self,
+  tag: Tag,
+  fields: u64,
+  fields_size: FieldsSize,
+  tail: [u8],
+) {
+  at = @size
+  length = fields_size + tail.size
+  end = at + head_room + tail.size
+  if end <= @buffer.size and length <= @length_limit and @leaf is none {
+    @buffer.prefetch(at + prefetch_distance)
+    store_head(edit @buffer[at..], tag, length, fields)
+    start = at + header_size + fields_size
+    copy_bytes(edit @buffer[start..start + tail.size], tail)
+    @size = start + tail.size
+  } else {
+    @grow_and_put(tag, fields, fields_size, tail)
+  }
+}
+
+// This is the rest of `put_with_fields`, for a leaf that's refused or needs more spare bytes.
+fn Writer.grow_and_put(edit self, tag: Tag, fields: u64, fields_size: FieldsSize, tail: [u8]) {
+  hint.no_inline()
+  length = fields_size + tail.size
+  if @leaf is not none { return @refuse(:item_in_leaf(tag)) }
+  if length > @length_limit {
+    return @refuse(:too_long(TooLong { tag, length, limit: @length_limit }))
   }
 
-  put_header(edit @bytes, tag, false, value.size)
-  @bytes.extend(value)
+  @buffer.grow_to(@size + head_room, 0)
+  store_head(edit @buffer[@size..], tag, length, fields)
+  @size += header_size + fields_size
+  @add(tail)
+  @make_room()
 }
 
 // Opens a group, which holds the items that are written until its `close`.
 pub fn Writer.open_group(edit self, tag: Tag) {
-  claim has_opened(old self, self, tag, true)
+  tested claim has_opened(old self, self, tag, true)
 
-  @open(tag, true)
+  if @leaf is not none { return @refuse(:item_in_leaf(tag)) }
+  item = OpenItem { tag, offset: @size }
+  @add_open_header(tag, true)
+  @open_groups.push(item)
 }
 
 // Opens a leaf, whose value is what's appended until its `close`.
 pub fn Writer.open_leaf(edit self, tag: Tag) {
-  claim has_opened(old self, self, tag, false)
+  tested claim has_opened(old self, self, tag, false)
 
-  @open(tag, false)
+  if @leaf is not none { return @refuse(:item_in_leaf(tag)) }
+  item = OpenItem { tag, offset: @size }
+  @add_open_header(tag, false)
+  @leaf = item
 }
 
 // Adds to the value of the open leaf.
 pub fn Writer.append(edit self, more: [u8]) {
-  claim (@problem is none) == (old @problem is none and (old self).is_in_leaf())
-  claim if @problem is none { @bytes == old @bytes + more }
-  claim @open_items == old @open_items
+  tested claim (@problem is none) == (old @problem is none and old @leaf is not none)
+  tested claim if @problem is none { @written() == (old self).written() + more }
+  tested claim @has_same_open_items(old self)
 
-  if not @is_in_leaf() { return @refuse(:no_open_leaf) }
-  @bytes.extend(more)
+  if @leaf is none { return @refuse(:no_open_leaf) }
+  @add(more)
 }
 
 // Closes the innermost open item, and fills in its length.
 pub fn Writer.close(edit self) {
   spec before = old self
 
-  claim if before.open_items.last() is some(innermost) {
+  tested claim if before.innermost() is some(innermost) {
     spec start = innermost.offset + header_size
-    spec value = before.bytes[start..]
+    spec value = before.written()[start..]
     (@problem is none) == (before.problem is none and value.size <= @length_limit)
-      and before.open_items == @open_items + [innermost]
+      and @leaf is none
+      and before.open_groups
+        == if before.leaf is none { @open_groups + [innermost] } else { @open_groups }
       and if @problem is none {
-        @bytes == before.bytes[..innermost.offset + 2] + length_field(value.size) + value
+        @written() == before.written()[..innermost.offset + 2] + length_field(value.size) + value
       }
   } else {
     @problem is not none
   }
 
-  item = @open_items.pop() else return @refuse(:nothing_to_close)
-  length = @bytes.size - item.offset - header_size
+  item = (@leaf.take() else @open_groups.pop()) else return @refuse(:nothing_to_close)
+  length = @size - item.offset - header_size
   if length > @length_limit {
     return @refuse(:too_long(TooLong { tag: item.tag, length, limit: @length_limit }))
   }
 
-  @bytes.store_le32(item.offset + 2, u32(length))
+  @buffer.store_le32(item.offset + 2, u32(length))
 }
 
 // Hands over the bytes, and leaves the writer empty. A refusal changes nothing, so after
 // `:still_open` you can close the item and try again. Any other refusal is final.
 pub fn Writer.finish(edit self) -> List<u8> fails WriteError {
-  claim fails == (old @problem is not none or old @open_items.size > 0)
-  claim if succeeds { result == old @bytes and @bytes.size == 0 } else { identical(self, old self) }
+  tested claim fails
+    == (old @problem is not none or old @leaf is not none or old @open_groups.size > 0)
+  tested claim if succeeds {
+    result == (old self).written() and @size == 0
+  } else {
+    identical(self, old self)
+  }
 
   if @problem is some(problem) { fail problem }
-  if @open_items.last() is some(item) { fail :still_open(item.tag) }
-  @bytes.take()
+  if @innermost() is some(item) { fail :still_open(item.tag) }
+  @buffer.truncate(replace(edit @size, 0))
+  @buffer.take()
 }
 
-fn Writer.open(edit self, tag: Tag, is_group: Bool) {
-  claim has_opened(old self, self, tag, is_group)
-
-  if @is_in_leaf() { return @refuse(:item_in_leaf(tag)) }
-  item = OpenItem { tag, is_group, offset: @bytes.size }
-  put_header(edit @bytes, tag, is_group, 0)
-  @open_items.push(item)
-}
-
-fn Writer.is_in_leaf(self) -> Bool { @open_items.last() is some(item) and not item.is_group }
+fn Writer.innermost(self) -> OpenItem? { @leaf else @open_groups.last() }
 
 fn Writer.refuse(edit self, problem: WriteError) {
   if @problem is none { @problem = problem }
 }
 
-fn put_header(edit bytes: List<u8>, tag: Tag, is_group: Bool, length: Length) {
-  claim bytes == old bytes + header(tag, is_group, length)
+// Adds a header whose length is 0 for now.
+inline fn Writer.add_open_header(edit self, tag: Tag, is_group: Bool) {
+  @make_room()
+  @buffer.store_le64(@size, u64(if is_group { tag + group_bit } else { tag }))
+  @size += header_size
+}
 
-  bytes.put_le16(u16(if is_group { tag + group_bit } else { tag }))
-  bytes.put_le32(u32(length))
+// Leaves room for a header. A buffer that's still small gets few spare bytes.
+inline fn Writer.make_room(edit self) {
+  if @size + head_room > @buffer.size {
+    @buffer.grow_to(@size + @size.clamp(min_spare, max_spare), 0)
+  }
+}
+
+inline fn Writer.add(edit self, more: [u8]) {
+  end = @size + more.size
+  if end <= @buffer.size {
+    @buffer[@size..end].copy_from(more)
+  } else {
+    @buffer.truncate(@size)
+    @buffer.extend(more)
+  }
+
+  @size = end
+}
+
+inline fn store_head(edit to: [u8], tag: Tag, length: Length, fields: u64) {
+  require to.size >= head_room
+
+  to.store_le64(0, u64(tag) | u64(length) << 16)
+  to.store_le64(header_size, fields)
+}
+
+// Copies names and notes in words that overlap. `copy_from` takes several branches on the size,
+// which the processor can't predict.
+inline fn copy_bytes(edit to: [u8], from: [u8]) {
+  require to.size == from.size
+
+  size = from.size
+  if 8 <= size < 32 {
+    step = (size & 16) / 2  // This is 8 if four words are needed, and 0 if two will do.
+    to.store_le64(0, from.load_le64(0))
+    to.store_le64(step, from.load_le64(step))
+    to.store_le64(size - 8 - step, from.load_le64(size - 8 - step))
+    to.store_le64(size - 8, from.load_le64(size - 8))
+  } else {
+    to.copy_from(from)
+  }
 }
 
 // The rest of this file is only for the claims.
@@ -160,7 +252,7 @@ internal spec fn header(tag: Tag, is_group: Bool, length: Int) -> [u8] {
   [u8(tag % 256), u8(tag / 256 + if is_group { 128 } else { 0 })] + length_field(length)
 }
 
-internal spec fn Writer.written(self) -> [u8] { @bytes }
+internal spec fn Writer.written(self) -> [u8] { @buffer[..@size] }
 
 internal spec fn Writer.limit(self) -> Int { @length_limit }
 
@@ -168,15 +260,19 @@ internal spec fn Writer.limit(self) -> Int { @length_limit }
 internal spec fn Writer.is_sound(self) -> Bool { @problem is none }
 
 internal spec fn Writer.has_same_open_items(self, other: Writer) -> Bool {
-  @open_items == other.open_items
+  @open_groups == other.open_groups and @leaf == other.leaf
 }
 
-internal spec fn Writer.takes_items(self) -> Bool { @problem is none and not @is_in_leaf() }
+internal spec fn Writer.takes_items(self) -> Bool { @problem is none and @leaf is none }
 
 spec fn has_opened(before: Writer, after: Writer, tag: Tag, is_group: Bool) -> Bool {
   if not before.takes_items() { return after.problem is not none }
+  item = OpenItem { tag, offset: before.size }
   after.problem is none
-    and after.bytes == before.bytes + header(tag, is_group, 0)
-    and after.open_items
-      == before.open_items + [OpenItem { tag, is_group, offset: before.bytes.size }]
+    and after.written() == before.written() + header(tag, is_group, 0)
+    and if is_group {
+      after.open_groups == before.open_groups + [item] and after.leaf is none
+    } else {
+      after.open_groups == before.open_groups and after.leaf == item
+    }
 }
