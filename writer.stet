@@ -56,20 +56,20 @@ WriteError is Shown {
 
 // Pass a `length_limit` if the receiver can't take items as long as the format allows.
 pub fn Writer.new(length_limit: Length = max_length) -> Writer {
-  tested claim result.size == 0 and result.open_groups.size == 0 and result.leaf is none
-  tested claim result.problem is none and result.length_limit == length_limit
+  claim result.size == 0 and result.open_groups.size == 0 and result.leaf is none
+  claim result.problem is none and result.length_limit == length_limit
 
   Writer { buffer: [], size: 0, open_groups: [], leaf: none, length_limit, problem: none }
 }
 
 // Writes a whole leaf.
 pub fn Writer.put(edit self, tag: Tag, value: [u8]) {
-  tested claim (@problem is none) == ((old self).takes_items() and value.size <= @length_limit)
-  tested claim if @problem is none {
+  claim (@problem is none) == ((old self).takes_items() and value.size <= @length_limit)
+  claim if @problem is none {
     @written() == (old self).written() + header(tag, false, value.size) + value
   }
 
-  tested claim @has_same_open_items(old self)
+  claim @has_same_open_items(old self)
 
   @put_with_fields(tag, 0, 0, value)
 }
@@ -114,7 +114,7 @@ fn Writer.grow_and_put(edit self, tag: Tag, fields: u64, fields_size: FieldsSize
 
 // Opens a group, which holds the items that are written until its `close`.
 pub fn Writer.open_group(edit self, tag: Tag) {
-  tested claim has_opened(old self, self, tag, true)
+  claim has_opened(old self, self, tag, true)
 
   if @leaf is not none { return @refuse(:item_in_leaf(tag)) }
   item = OpenItem { tag, offset: @size }
@@ -124,7 +124,7 @@ pub fn Writer.open_group(edit self, tag: Tag) {
 
 // Opens a leaf, whose value is what's appended until its `close`.
 pub fn Writer.open_leaf(edit self, tag: Tag) {
-  tested claim has_opened(old self, self, tag, false)
+  claim has_opened(old self, self, tag, false)
 
   if @leaf is not none { return @refuse(:item_in_leaf(tag)) }
   item = OpenItem { tag, offset: @size }
@@ -134,9 +134,9 @@ pub fn Writer.open_leaf(edit self, tag: Tag) {
 
 // Adds to the value of the open leaf.
 pub fn Writer.append(edit self, more: [u8]) {
-  tested claim (@problem is none) == (old @problem is none and old @leaf is not none)
-  tested claim if @problem is none { @written() == (old self).written() + more }
-  tested claim @has_same_open_items(old self)
+  claim (@problem is none) == (old @problem is none and old @leaf is not none)
+  claim if @problem is none { @written() == (old self).written() + more }
+  claim @has_same_open_items(old self)
 
   if @leaf is none { return @refuse(:no_open_leaf) }
   @add(more)
@@ -146,7 +146,7 @@ pub fn Writer.append(edit self, more: [u8]) {
 pub fn Writer.close(edit self) {
   spec before = old self
 
-  tested claim if before.innermost() is some(innermost) {
+  claim if before.innermost() is some(innermost) {
     spec start = innermost.offset + header_size
     spec value = before.written()[start..]
     (@problem is none) == (before.problem is none and value.size <= @length_limit)
@@ -172,9 +172,8 @@ pub fn Writer.close(edit self) {
 // Hands over the bytes, and leaves the writer empty. A refusal changes nothing, so after
 // `:still_open` you can close the item and try again. Any other refusal is final.
 pub fn Writer.finish(edit self) -> List<u8> fails WriteError {
-  tested claim fails
-    == (old @problem is not none or old @leaf is not none or old @open_groups.size > 0)
-  tested claim if succeeds {
+  claim fails == (old @problem is not none or old @leaf is not none or old @open_groups.size > 0)
+  claim if succeeds {
     result == (old self).written() and @size == 0
   } else {
     identical(self, old self)
