@@ -49,6 +49,7 @@ fn index_stitches() -> [Stitch; 256] {
 // A grid of stitches that's repeated across and up its panel, from `first_row` on.
 pub type Chart { pub readonly first_row: u16, pub readonly width: u16, pub readonly symbols: [u8] }
   where width > 0
+  claim are_symbols(@symbols)
 
 pub data YarnChange { row: u16, carrier: u8, yarn: Str }
 
@@ -102,20 +103,25 @@ pub fn Chart.new(first_row: u16, width: u16, symbols: [u8]) -> Chart fails Chart
 // Tests 256 bytes at a time, with no branch among them, so most charts take one pass. A block that
 // would run past the end is moved back, and tests some bytes again.
 simd fn are_stitches(symbols: [u8]) -> Bool {
+  claim result == are_symbols(symbols)
+
   if symbols.size < 32 { return symbols.skip(0, stitch_symbols) == symbols.size }
 
   var is_good = [u8(255); 32], at: Size = 0
   while at < symbols.size {
+    invariant at <= symbols.size
+    invariant is_all_good(is_good) == are_symbols(symbols[..at])
+
     // A cursor prefetches only once for each item, which is too little for a long one.
     for line in 0..4 {
       symbols.prefetch(at + prefetch_distance + cache_line * (line + 1))
     }
 
     for block in 0..8 {
+      invariant is_all_good(is_good) == are_symbols(symbols[..min(at + 32 * block, symbols.size)])
+
       start = min(at + 32 * block, symbols.size - 32)
-      for k in 0..32 {
-        is_good[k] &= if is_stitch(symbols[start + k]) { 255 } else { 0 }
-      }
+      test_block(edit is_good, symbols[start..start + 32])
     }
 
     at = min(at + 256, symbols.size)
@@ -124,9 +130,21 @@ simd fn are_stitches(symbols: [u8]) -> Bool {
   masks.bitmask_x32(k => is_good[k] >= 128) == 0xffff_ffff
 }
 
+// Clears the lane of each byte that isn't a stitch.
+inline fn test_block(edit is_good: [u8; 32], block: [u8]) {
+  require block.size == 32
+  claim is_all_good(is_good) == (is_all_good(old is_good) and are_symbols(block))
+
+  for k in 0..32 {
+    is_good[k] &= if is_stitch(block[k]) { 255 } else { 0 }
+  }
+}
+
 // A table of 16 bytes is read by one vector instruction. The symbols all differ in their low four
 // bits, apart from a yarn over's.
 inline fn is_stitch(byte: u8) -> Bool {
+  claim result == is_symbol(byte)
+
   (byte == symbol_by_low_bits[byte & 15]) | (byte == Stitch.yarn_over.symbol)
 }
 
@@ -141,10 +159,23 @@ fn index_symbols() -> [u8; 16] {
   symbols
 }
 
+spec fn is_symbol(byte: u8) -> Bool { Stitch.all.any(stitch => stitch.symbol == byte) }
+
+spec fn are_symbols(bytes: [u8]) -> Bool {
+  every byte in bytes { is_symbol(byte) }
+}
+
+spec fn is_all_good(lanes: [u8; 32]) -> Bool {
+  every lane in lanes { lane >= 128 }
+}
+
 pub fn Chart.height(self) -> Size { @symbols.size / @width }
 
 // Returns none outside the chart. Both numbers count from 0.
 pub inline fn Chart.stitch(self, row: Int, column: Int) -> Stitch? {
+  claim (result is not none) == (0 <= row < @symbols.size / @width and 0 <= column < @width)
+  claim if result is some(stitch) { stitch.symbol == @symbols[row * @width + column] }
+  claim never panics
   claim never allocates
 
   // With the tests apart, the compiler drops the ones that a caller's loops have already made.
