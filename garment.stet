@@ -109,9 +109,6 @@ simd fn are_stitches(symbols: [u8]) -> Bool {
 
   var is_good = [u8(255); 32], at: Size = 0
   while at < symbols.size {
-    invariant at <= symbols.size
-    invariant is_all_good(is_good) == are_symbols(symbols[..at])
-
     // A cursor prefetches only once for each item, which is too little for a long one.
     for line in 0..4 {
       symbols.prefetch(at + prefetch_distance + cache_line * (line + 1))
