@@ -97,11 +97,24 @@ The symbols are `.` knit, `-` purl, `v` slip, `o` yarn over, and `/` and `\` for
 - Any tree of items that's written with `put`, `open_group` and `close` reads back with the same tags, values and nesting. With the default limit, the writer accepts the tree exactly when each item fits its length field (proved.stet).
 - Whatever the bytes are, a cursor returns only the item that the next header describes, from inside its parent. It fails exactly when that header is cut off or its length overruns the parent, and ends only at the parent's end.
 - `finish` fails exactly when an item is open or an earlier call went wrong, as by closing an item that's over the limit.
+- A chart holds only known stitches. `chart.stitch` returns the one whose symbol is at that row and column, and returns none exactly when that's outside the chart.
 - No call of the package can panic, short of running out of memory. (A tag or a limit that's outside its range is a bug in the caller, and is checked at run time where it's passed.)
 - Cursors, `validate` and the loops over garments, panels and instructions never allocate, and each of their calls ends.
 
 ## What's only tested
 - That `validate` gives the right answer, and that leaves written in pieces read back. Both are compared with a plain version of the format.
-- That garments read back the same, that unfamiliar items in them are skipped, and that malformed ones are refused.
+- That garments read back the same, that unfamiliar items in them are skipped, that malformed ones are refused, and that `Chart` accepts every good chart. Charts and instructions are compared with a plain version too.
 - Which error is given, and its offset.
-- Speed. test/millions.stet writes five million items (88 MB) in about 70 ms, and walks, validates or decodes them in about 30 ms. slow/longest_item.stet tries a 4 GiB item.
+- Speed. test/millions.stet checks that reading five million items takes seconds at most, and slow/longest_item.stet tries a 4 GiB item.
+
+## Speed
+bench/order_book.stet times a day's orders, which are 10,000 garments with 5.2 million items in 224 MB. These times are from one core of a recent Xeon, and bench/unusual.stet times tiny and unusual inputs.
+
+| Job | Time |
+|-|-|
+| Write it | 85 ms, of which about 30 are the kernel clearing new pages |
+| Validate it | 15 ms |
+| Walk it with cursors | 15 ms |
+| Decode it, and look up every stitch | 110 ms |
+
+A writer uses little more memory than the bytes that it returns. `validate` reads a buffer a second time if it's damaged, or if its groups are nested more than 16 deep.
