@@ -8,8 +8,6 @@
 
 pub module
 
-import hint
-
 part cursor, writer
 
 // Every index and sum has to be proved safe, so no input can crash a program that reads it.

@@ -98,7 +98,6 @@ internal inline fn Writer.put_with_fields(
 
 // This is the rest of `put_with_fields`, for a leaf that's refused or needs more spare bytes.
 fn Writer.grow_and_put(edit self, tag: Tag, fields: u64, fields_size: FieldsSize, tail: [u8]) {
-  hint.no_inline()
   length = fields_size + tail.size
   if @leaf is not none { return @refuse(:item_in_leaf(tag)) }
   if length > @length_limit {
