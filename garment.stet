@@ -50,6 +50,7 @@ fn index_stitches() -> [Stitch; 256] {
 pub type Chart { pub readonly first_row: u16, pub readonly width: u16, pub readonly symbols: [u8] }
   where width > 0
   claim are_symbols(@symbols)
+  claim are_whole_rows(@width, @symbols)
 
 pub data YarnChange { row: u16, carrier: u8, yarn: Str }
 
@@ -95,6 +96,20 @@ PatternError is Shown {
 
 // A stitch that isn't known is refused and not skipped, since the machine can't leave one out.
 pub fn Chart.new(first_row: u16, width: u16, symbols: [u8]) -> Chart fails ChartError {
+  claim succeeds == (are_whole_rows(width, symbols) and are_symbols(symbols))
+  claim if succeeds {
+    result.first_row == first_row and result.width == width and result.symbols == symbols
+  }
+
+  // The shape is judged first, and then the first unknown stitch is named.
+  claim (fails :not_rectangular) == (not are_whole_rows(width, symbols))
+  claim if fails :unknown_stitch(index) {
+    index < symbols.size and not is_symbol(symbols[index]) and are_symbols(symbols[..index])
+  }
+
+  claim never allocates
+  claim terminates
+
   if width == 0 or symbols.is_empty() or symbols.size % width != 0 { fail :not_rectangular }
   if not are_stitches(symbols) { fail :unknown_stitch(symbols.skip(0, stitch_symbols)) }
   Chart { first_row, width, symbols }
@@ -162,11 +177,20 @@ spec fn are_symbols(bytes: [u8]) -> Bool {
   every byte in bytes { is_symbol(byte) }
 }
 
+spec fn are_whole_rows(width: Int, symbols: [u8]) -> Bool {
+  width > 0 and symbols.size >= width and symbols.size % width == 0
+}
+
 spec fn is_all_good(lanes: [u8; 32]) -> Bool {
   every lane in lanes { lane >= 128 }
 }
 
-pub fn Chart.height(self) -> Size { @symbols.size / @width }
+pub fn Chart.height(self) -> Size {
+  // There's a row to knit, and no stitch is left over.
+  claim result >= 1 and result * @width == @symbols.size
+
+  @symbols.size / @width
+}
 
 // Returns none outside the chart. Both numbers count from 0.
 pub inline fn Chart.stitch(self, row: Int, column: Int) -> Stitch? {
