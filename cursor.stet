@@ -44,14 +44,17 @@ pub Cursor is Iterator {
     spec before = old @rest
 
     claim fails == (before.size > 0 and not starts_with_item(before))
-    claim if fails { identical(self, old self) }
+    claim if fails error {
+      error == fault_at(before, old @offset) and identical(self, old self)
+    }
+
     claim if succeeds { (result is none) == (before.size == 0) }
     claim if succeeds and result is none { identical(self, old self) }
 
     // The item is the one that the header describes.
     claim if succeeds and result is some(item) {
-      item.tag == Int(before[0]) + 256 * (Int(before[1]) % 128)
-        and item.is_group == (before[1] >= 128)
+      item.tag == stated_tag(before)
+        and item.is_group == states_group(before)
         and item.value.size == stated_length(before)
         and item.offset == old @offset
     }
@@ -92,6 +95,7 @@ pub Cursor is Iterator {
 // Returns a cursor on the items in a group. The cursor that found the group doesn't move.
 pub fn Item.enter(self) -> Cursor fails ReadError {
   claim fails == (not @is_group)
+  claim if fails error { error == :not_a_group(@offset) }
   claim if succeeds {
     result.rest == @value and result.offset == @offset + header_size
   }
@@ -106,23 +110,32 @@ pub fn Item.enter(self) -> Cursor fails ReadError {
 // it gets there, so call this first if you mustn't act on part of a damaged buffer. It takes linear
 // time and a small, fixed amount of stack, however deep the nesting is.
 pub fn validate(buffer: [u8]) -> Size fails ReadError {
+  claim succeeds == is_intact(buffer)
+  claim if succeeds { result == item_count(buffer) }
+  claim if fails error { first_fault(buffer, 0) == error }
   claim never allocates
   claim terminates
 
+  proof intact_means_no_fault(buffer, 0)
   count_if_shallow(buffer) else count_at_any_depth(buffer)
 }
 
 // Reads each header once, in order. Returns none if the buffer is damaged, or if its groups are
 // nested more than `shallow_depth` deep.
 fn count_if_shallow(buffer: [u8]) -> Size? {
+  claim if result is some(count) { is_intact(buffer) and count == item_count(buffer) }
+
   var outer_ends: [Size; shallow_depth] = [0; shallow_depth], depth = 0
   var count: Size = 0, at: Size = 0, end: Size = buffer.size
   loop {
     invariant end <= buffer.size and at <= buffer.size
     invariant every level in 0..shallow_depth { outer_ends[level] <= buffer.size }
+    invariant is_on_course(buffer, count, at, end, outer_ends[..depth])
     decreases buffer.size - at + depth
 
     while at + header_size <= end {
+      invariant is_on_course(buffer, count, at, end, outer_ends[..depth])
+
       prefetch_ahead(buffer[at..])
       is_group = buffer.load_le16(at) >= group_bit
       next = at + header_size + Int(buffer.load_le32(at + 2))
@@ -146,12 +159,23 @@ fn count_if_shallow(buffer: [u8]) -> Size? {
 
 // Reads each header twice, and so needs no stack. This is what decides which error is given.
 fn count_at_any_depth(buffer: [u8]) -> Size fails ReadError {
+  claim succeeds == (first_fault(buffer, 0) is none)
+  claim if succeeds { result == item_count(buffer) }
+  claim if fails error { first_fault(buffer, 0) == error }
+
   // Each item is checked with its siblings before the loop reaches it. That shows that they fill
   // their parent exactly, so the next header always follows directly, and the loop needn't remember
   // where any parent ends.
   check_siblings(Cursor(buffer))
+  proof flat_walk_covers(buffer, 0, buffer.size)
   var count: Size = 0, cursor = Cursor(buffer)
   while cursor.next() is some(item) {
+    invariant cursor.offset <= buffer.size and cursor.rest == buffer[cursor.offset..]
+    invariant flat_fault(buffer, cursor.offset) == first_fault(buffer, 0)
+    invariant if first_fault(buffer, 0) is none {
+      count + flat_count(buffer, cursor.offset) == item_count(buffer)
+    }
+
     count += 1
     if item.is_group {
       check_siblings(item.enter())
@@ -165,7 +189,12 @@ fn count_at_any_depth(buffer: [u8]) -> Size fails ReadError {
 
 // Fails unless the rest of the cursor's parent is a series of whole items.
 fn check_siblings(cursor: Cursor) fails ReadError {
-  for _ in copy cursor {}
+  claim succeeds == (fault_among(cursor.rest, cursor.offset) is none)
+  claim if fails error { fault_among(cursor.rest, cursor.offset) == error }
+
+  for _ in copy cursor {
+    invariant fault_among(_rest.rest, _rest.offset) == fault_among(cursor.rest, cursor.offset)
+  }
 }
 
 // A header's place isn't known until the one before it has been read, so without this hint a walk
@@ -173,14 +202,4 @@ fn check_siblings(cursor: Cursor) fails ReadError {
 inline fn prefetch_ahead(bytes: [u8]) {
   bytes.prefetch(prefetch_distance)
   bytes.prefetch(prefetch_distance + 2 * cache_line)
-}
-
-spec fn stated_length(bytes: [u8]) -> Int {
-  require bytes.size >= header_size
-
-  Int(bytes[2]) + 0x100 * Int(bytes[3]) + 0x1_0000 * Int(bytes[4]) + 0x100_0000 * Int(bytes[5])
-}
-
-spec fn starts_with_item(bytes: [u8]) -> Bool {
-  bytes.size >= header_size and stated_length(bytes) <= bytes.size - header_size
 }

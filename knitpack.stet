@@ -8,7 +8,7 @@
 
 pub module
 
-part cursor, writer
+part cursor, writer, format, proofs/validate
 
 // Every index and sum has to be proved safe, so no input can crash a program that reads it.
 must not panic
