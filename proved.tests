@@ -5,6 +5,9 @@ test "holds tells every two of these trees apart" {
     [:leaf(1, [])],
     [:leaf(2, [])],
     [:leaf(1, [7])],
+    [:in_pieces(1, [[7], [], [8, 9]])],
+    [:in_pieces(1, [[8, 9], [7]])],
+    [:in_pieces(2, [[7], [], [8, 9]])],
     [:group(1, [])],
     [:group(2, [])],
     [:group(1, [:leaf(1, [])])],
