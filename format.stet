@@ -3,6 +3,14 @@
 
 part of knitpack
 
+spec fn length_field(n: Int) -> [u8] {
+  [u8.wrap(n), u8.wrap(n / 0x100), u8.wrap(n / 0x1_0000), u8.wrap(n / 0x100_0000)]
+}
+
+internal spec fn header(tag: Tag, is_group: Bool, length: Int) -> [u8] {
+  [u8(tag % 256), u8(tag / 256 + if is_group { 128 } else { 0 })] + length_field(length)
+}
+
 // These describe the header that the bytes start with.
 
 internal spec fn stated_tag(bytes: [u8]) -> Int {
@@ -37,6 +45,14 @@ internal spec fn after_first(bytes: [u8]) -> [u8] {
   require starts_with_item(bytes)
 
   bytes[header_size + stated_length(bytes)..]
+}
+
+internal proof fn header_reads_back(tag: Tag, is_group: Bool, value: [u8], rest: [u8]) {
+  require value.size <= max_length
+
+  spec bytes = header(tag, is_group, value.size) + value + rest
+  claim starts_with_item(bytes) and stated_tag(bytes) == tag and states_group(bytes) == is_group
+  claim first_value(bytes) == value and after_first(bytes) == rest
 }
 
 // Whether the bytes are a series of whole items, and so is the value of each group, at any depth.

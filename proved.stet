@@ -1,6 +1,8 @@
-// The round trip, for every tree of items. This file is only here for its proofs. It has no "pub
-// module" line, so the package's users can't import it.
-import ./knitpack { Cursor, Length, Tag, Writer, header, max_length }
+// Laws that take several calls, such as the round trip for every tree of items. This file is only
+// here for its proofs. It has no "pub module" line, so the package's users can't import it.
+import ./knitpack {
+  Cursor, Length, Tag, Writer, header, header_reads_back, is_intact, item_count, max_length,
+}
 
 pub type Node =
   | leaf(Tag, List<u8>)
@@ -17,6 +19,60 @@ pub fn reads_back(nodes: [Node], limit: Length) -> Bool {
   bytes = writer.finish()
   proof fit_the_format(nodes, limit)
   holds(Cursor(bytes), nodes)
+}
+
+// After `validate` accepts some bytes, no cursor on them fails at any depth, and the cursors find
+// as many items as it counted. If it refuses them, some cursor would have failed.
+pub fn validate_agrees_with_cursors(bytes: [u8]) -> Bool {
+  claim result
+
+  counted: Int? = knitpack.validate(bytes) catch _ { none }
+  walked: Int? = walk(Cursor(bytes)) catch _ { none }
+  counted == walked
+}
+
+// `validate` accepts every tree that the writer gives, and counts its nodes.
+pub fn count_written(nodes: [Node]) -> Size {
+  claim if all_fit(nodes, max_length) { succeeds and result == node_count(nodes) }
+
+  bytes = written(nodes)
+  proof encoding_is_intact(nodes, [])
+  knitpack.validate(bytes)
+}
+
+// `validate` refuses a buffer that ends partway through an item, whatever was written before it.
+pub fn cut_trees_are_refused(before: [Node], last: Node, lost: Size) -> Bool {
+  claim result
+
+  (start, item) = (written(before), written([last])) catch _ { return true }
+  if lost == 0 or lost >= item.size { return true }
+  cut = item[..item.size - lost]
+  proof encoding_is_intact(before, cut)
+  _ = knitpack.validate(start + cut) catch _ { return true }
+  false
+}
+
+fn written(nodes: [Node]) -> List<u8> {
+  claim succeeds == all_fit(nodes, max_length)
+  claim if succeeds { result == encoding(nodes) }
+
+  var writer = Writer()
+  write_all(edit writer, nodes)
+  writer.finish()
+}
+
+fn walk(start: Cursor) -> Int {
+  claim succeeds == is_intact(start.rest)
+  claim if succeeds { result == item_count(start.rest) }
+  claim terminates
+  decreases start.rest.size
+
+  var cursor = start
+  item = cursor.next() else return 0
+
+  // allow(deep-input): this is only proved, and is never run on a user's bytes.
+  inside = if item.is_group { walk(item.enter()) } else { 0 }
+  1 + inside + walk(cursor)
 }
 
 fn write_all(edit writer: Writer, nodes: [Node]) {
@@ -108,6 +164,31 @@ spec fn all_fit(nodes: [Node], limit: Int) -> Bool {
   fits and all_fit(nodes[1..], limit)
 }
 
+spec fn node_count(nodes: [Node]) -> Int {
+  if nodes.size == 0 { return 0 }
+  inside = if nodes[0] is :group(_, children) { node_count(children) } else { 0 }
+  1 + inside + node_count(nodes[1..])
+}
+
 proof fn fit_the_format(nodes: [Node], limit: Length) {
   claim if all_fit(nodes, limit) { all_fit(nodes, max_length) }
+}
+
+proof fn encoding_is_intact(nodes: [Node], rest: [u8]) {
+  require all_fit(nodes, max_length)
+  claim is_intact(encoding(nodes) + rest) == is_intact(rest)
+  claim item_count(encoding(nodes) + rest) == node_count(nodes) + item_count(rest)
+
+  if nodes.size > 0 {
+    spec later = encoding(nodes[1..]) + rest
+    encoding_is_intact(nodes[1..], rest)
+    match nodes[0] {
+      :leaf(tag, value) => header_reads_back(tag, false, value, later)
+      :in_pieces(tag, pieces) => header_reads_back(tag, false, joined(pieces), later)
+      :group(tag, children) => {
+        encoding_is_intact(children, [])
+        header_reads_back(tag, true, encoding(children), later)
+      }
+    }
+  }
 }

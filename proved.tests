@@ -14,11 +14,11 @@ test "holds tells every two of these trees apart" {
     [:group(1, []), :leaf(1, [])],
   ]
 
-  for written in trees {
+  for tree in trees {
     var writer = Writer()
-    write_all(edit writer, written)
+    write_all(edit writer, tree)
     bytes = writer.finish()
-    for other in trees { expect holds(Cursor(bytes), other) == (other == written) }
+    for other in trees { expect holds(Cursor(bytes), other) == (other == tree) }
   }
 }
 

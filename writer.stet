@@ -242,14 +242,6 @@ inline fn copy_bytes(edit to: [u8], from: [u8]) {
 
 // The rest of this file is only for the claims.
 
-spec fn length_field(n: Int) -> [u8] {
-  [u8.wrap(n), u8.wrap(n / 0x100), u8.wrap(n / 0x1_0000), u8.wrap(n / 0x100_0000)]
-}
-
-internal spec fn header(tag: Tag, is_group: Bool, length: Int) -> [u8] {
-  [u8(tag % 256), u8(tag / 256 + if is_group { 128 } else { 0 })] + length_field(length)
-}
-
 internal spec fn Writer.written(self) -> [u8] { @buffer[..@size] }
 
 internal spec fn Writer.limit(self) -> Int { @length_limit }
