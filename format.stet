@@ -11,6 +11,10 @@ internal spec fn header(tag: Tag, is_group: Bool, length: Int) -> [u8] {
   [u8(tag % 256), u8(tag / 256 + if is_group { 128 } else { 0 })] + length_field(length)
 }
 
+internal spec fn item_bytes(tag: Tag, is_group: Bool, value: [u8]) -> [u8] {
+  header(tag, is_group, value.size) + value
+}
+
 // These describe the header that the bytes start with.
 
 internal spec fn stated_tag(bytes: [u8]) -> Int {
@@ -50,7 +54,7 @@ internal spec fn after_first(bytes: [u8]) -> [u8] {
 internal proof fn header_reads_back(tag: Tag, is_group: Bool, value: [u8], rest: [u8]) {
   require value.size <= max_length
 
-  spec bytes = header(tag, is_group, value.size) + value + rest
+  spec bytes = item_bytes(tag, is_group, value) + rest
   claim starts_with_item(bytes) and stated_tag(bytes) == tag and states_group(bytes) == is_group
   claim first_value(bytes) == value and after_first(bytes) == rest
 }

@@ -13,7 +13,11 @@
 pub module
 
 import masks
-import ./knitpack { Cursor, Item, ReadError, Tag, Writer, cache_line, prefetch_distance }
+import ./knitpack {
+  Cursor, Item, ReadError, Tag, Writer, cache_line, item_bytes, prefetch_distance,
+}
+
+part garment_format
 
 must not panic
 
@@ -208,17 +212,31 @@ pub inline fn Chart.stitch(self, row: Int, column: Int) -> Stitch? {
 }
 
 pub fn write(edit writer: Writer, name: Str, panels: [Panel]) {
-  writer.open_group(Kind.garment.tag)
-  writer.put(Kind.name.tag, name)
-  for panel in panels {
-    writer.open_group(Kind.panel.tag)
-    writer.put(Kind.name.tag, panel.name)
-    for index, instruction in panel.instructions {
-      panel.instructions.prefetch(index + 64)
-      write_instruction(edit writer, instruction)
-    }
+  claim writer.has_put(old writer, 1, true, garment_value(name, panels))
 
-    writer.close()
+  writer.open_group(Kind.garment.tag)
+  spec opened = writer
+  writer.put(Kind.name.tag, name)
+  for done, panel in panels {
+    invariant writer.is_filling(opened, garment_value(name, panels[..done]))
+
+    write_panel(edit writer, panel)
+  }
+
+  writer.close()
+}
+
+inline fn write_panel(edit writer: Writer, panel: Panel) {
+  claim writer.has_put(old writer, 2, true, panel_value(panel.name, panel.instructions))
+
+  writer.open_group(Kind.panel.tag)
+  spec opened = writer
+  writer.put(Kind.name.tag, panel.name)
+  for index, instruction in panel.instructions {
+    invariant writer.is_filling(opened, panel_value(panel.name, panel.instructions[..index]))
+
+    panel.instructions.prefetch(index + 64)
+    write_instruction(edit writer, instruction)
   }
 
   writer.close()
@@ -226,6 +244,13 @@ pub fn write(edit writer: Writer, name: Str, panels: [Panel]) {
 
 // Writes one instruction. Use it in a panel that you opened yourself, as to add items of your own.
 pub inline fn write_instruction(edit writer: Writer, instruction: Instruction) {
+  claim writer.has_put(
+    old writer,
+    instruction_tag(instruction),
+    false,
+    instruction_value(instruction),
+  )
+
   match instruction {
     :yarn_change(change) => {
       fields = u64(change.row) | u64(change.carrier) << 16

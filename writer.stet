@@ -82,6 +82,8 @@ internal inline fn Writer.put_with_fields(
   fields_size: FieldsSize,
   tail: [u8],
 ) {
+  claim @has_put(old self, tag, false, bytes_of(fields)[..fields_size] + tail)
+
   at = @size
   length = fields_size + tail.size
   end = at + head_room + tail.size
@@ -242,6 +244,19 @@ inline fn copy_bytes(edit to: [u8], from: [u8]) {
 
 // The rest of this file is only for the claims.
 
+internal spec fn bytes_of(word: u64) -> [u8] {
+  [
+    u8.wrap(word),
+    u8.wrap(word >> 8),
+    u8.wrap(word >> 16),
+    u8.wrap(word >> 24),
+    u8.wrap(word >> 32),
+    u8.wrap(word >> 40),
+    u8.wrap(word >> 48),
+    u8.wrap(word >> 56),
+  ]
+}
+
 internal spec fn Writer.written(self) -> [u8] { @buffer[..@size] }
 
 internal spec fn Writer.limit(self) -> Int { @length_limit }
@@ -254,6 +269,35 @@ internal spec fn Writer.has_same_open_items(self, other: Writer) -> Bool {
 }
 
 internal spec fn Writer.takes_items(self) -> Bool { @problem is none and @leaf is none }
+
+// Whether just this item has been added since `before`, or else it was rightly refused.
+internal spec fn Writer.has_put(
+  self,
+  before: Writer,
+  tag: Tag,
+  is_group: Bool,
+  value: [u8],
+) -> Bool {
+  @limit() == before.limit()
+    and @is_sound() == (before.takes_items() and value.size <= @limit())
+    and if @is_sound() {
+      @written() == before.written() + item_bytes(tag, is_group, value)
+        and @has_same_open_items(before)
+    }
+}
+
+// Whether these items have been added since a group was `opened`. If one was refused, then the
+// group would have been too.
+internal spec fn Writer.is_filling(self, opened: Writer, items: [u8]) -> Bool {
+  @limit() == opened.limit()
+    and if @is_sound() {
+      opened.takes_items()
+        and @written() == opened.written() + items
+        and @has_same_open_items(opened)
+    } else {
+      not opened.takes_items() or items.size > @limit()
+    }
+}
 
 spec fn has_opened(before: Writer, after: Writer, tag: Tag, is_group: Bool) -> Bool {
   if not before.takes_items() { return after.problem is not none }
