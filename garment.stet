@@ -14,7 +14,8 @@ pub module
 
 import masks
 import ./knitpack {
-  Cursor, Item, ReadError, Tag, Writer, cache_line, item_bytes, prefetch_distance,
+  Cursor, Item, ReadError, Tag, Writer, after_first, cache_line, fault_at, first_value, header_size,
+  item_bytes, prefetch_distance, starts_with_item, stated_length, stated_tag, states_group,
 }
 
 part garment_format
@@ -288,6 +289,19 @@ pub fn PanelView.instructions(self) -> Instructions {
 
 pub Garments is Iterator {
   fn next(edit self) -> GarmentView? fails ReadError | PatternError {
+    spec here = skip_unfamiliar(old @cursor.rest)
+    spec offset = familiar_offset(old @cursor)
+
+    claim has_stepped(old @cursor, @cursor)
+    claim if finds_named_group(here, offset, 1) fails error { fails error } else { succeeds }
+    claim if succeeds {
+      if result is some(view) {
+        is_named_group_at(here, offset, view.name, view.contents)
+      } else {
+        here.size == 0
+      }
+    }
+
     claim if succeeds { result is none or @cursor.rest.size < old @cursor.rest.size }
     claim never allocates
     claim terminates
@@ -299,6 +313,19 @@ pub Garments is Iterator {
 
 pub Panels is Iterator {
   fn next(edit self) -> PanelView? fails ReadError | PatternError {
+    spec here = skip_unfamiliar(old @cursor.rest)
+    spec offset = familiar_offset(old @cursor)
+
+    claim has_stepped(old @cursor, @cursor)
+    claim if finds_named_group(here, offset, 2) fails error { fails error } else { succeeds }
+    claim if succeeds {
+      if result is some(view) {
+        is_named_group_at(here, offset, view.name, view.contents)
+      } else {
+        here.size == 0
+      }
+    }
+
     claim if succeeds { result is none or @cursor.rest.size < old @cursor.rest.size }
     claim never allocates
     claim terminates
@@ -310,12 +337,27 @@ pub Panels is Iterator {
 
 pub Instructions is Iterator {
   fn next(edit self) -> Instruction? fails ReadError | PatternError {
+    spec here = skip_unfamiliar(old @cursor.rest)
+    spec offset = familiar_offset(old @cursor)
+
+    claim has_stepped(old @cursor, @cursor)
+    claim if finds_instruction(here, offset) fails error { fails error } else { succeeds }
+    claim if succeeds {
+      if result is some(instruction) {
+        is_instruction_at(here, instruction)
+      } else {
+        here.size == 0
+      }
+    }
+
     claim if succeeds { result is none or @cursor.rest.size < old @cursor.rest.size }
     claim never allocates
     claim terminates
 
     // Each kind returns by itself, so that it can jump straight to its arm of the caller's `match`.
     while @cursor.next() is some(item) {
+      invariant skip_unfamiliar(@cursor.rest) == here and familiar_offset(@cursor) == offset
+
       if is_leaf(item, :yarn_change) { return read_yarn_change(item) }
       if is_leaf(item, :shaping) { return read_shaping(item) }
       if is_leaf(item, :chart) { return read_chart(item) }
@@ -338,9 +380,28 @@ inline fn kind_of(item: Item) -> Kind? fails PatternError {
 // Skips to the next item whose tag is one of ours. Callers refuse one that's in the wrong place,
 // since skipping it would silently leave out a piece of the garment.
 fn next_familiar(edit cursor: Cursor) -> (Kind, Item)? fails ReadError | PatternError {
+  spec here = skip_unfamiliar(old cursor.rest)
+  spec offset = familiar_offset(old cursor)
+
+  claim has_stepped(old cursor, cursor)
+  claim if finds_item(here, offset) fails error { fails error } else { succeeds }
+  claim if succeeds {
+    if result is some((kind, item)) {
+      starts_with_item(here)
+        and kind.tag == stated_tag(here)
+        and item.is_group == states_group(here)
+        and item.value == first_value(here)
+        and item.offset == offset
+    } else {
+      here.size == 0
+    }
+  }
+
   claim if succeeds { result is none or cursor.rest.size < old cursor.rest.size }
 
   while cursor.next() is some(item) {
+    invariant skip_unfamiliar(cursor.rest) == here and familiar_offset(cursor) == offset
+
     if kind_of(item) is some(kind) { return (kind, item) }
   }
 

@@ -49,3 +49,92 @@ internal spec fn panels_bytes(panels: [Panel]) -> [u8] {
 internal spec fn garment_value(name: Str, panels: [Panel]) -> [u8] {
   name_bytes(name) + panels_bytes(panels)
 }
+
+// The rest is about reading. `here` is what's left of a parent once its unfamiliar items have been
+// skipped, and `offset` is where that starts in the whole buffer.
+
+internal spec fn is_familiar(tag: Int) -> Bool { 1 <= tag <= 6 }
+
+// Stops at a familiar item, at damage or at the end.
+internal spec fn skip_unfamiliar(bytes: [u8]) -> [u8] {
+  claim result.size <= bytes.size
+  claim not starts_with_item(result) or is_familiar(stated_tag(result))
+
+  if not starts_with_item(bytes) or is_familiar(stated_tag(bytes)) { return bytes }
+  skip_unfamiliar(after_first(bytes))
+}
+
+// Where each loop is after a call, whether it succeeds or fails. It passes exactly one familiar
+// item, unless it meets damage or the end first.
+internal spec fn has_stepped(before: Cursor, after: Cursor) -> Bool {
+  here = skip_unfamiliar(before.rest)
+  after.rest == (if starts_with_item(here) { after_first(here) } else { here })
+    and after.offset + after.rest.size == before.offset + before.rest.size
+}
+
+internal spec fn familiar_offset(cursor: Cursor) -> Size {
+  cursor.offset + cursor.rest.size - skip_unfamiliar(cursor.rest).size
+}
+
+// Each of these three returns false at the parent's end, and fails with the error that the reader
+// should give.
+
+spec fn finds_item(here: [u8], offset: Size) -> Bool fails ReadError | PatternError {
+  if here.size == 0 { return false }
+  if not starts_with_item(here) { fail fault_at(here, offset) }
+  if states_group(here) != (stated_tag(here) <= 2) { fail PatternError.malformed(offset) }
+  true
+}
+
+internal spec fn finds_instruction(here: [u8], offset: Size) -> Bool
+    fails ReadError | PatternError {
+  if not finds_item(here, offset) { return false }
+  if stated_tag(here) <= 3 { fail PatternError.misplaced(offset) }
+  if not has_fields(stated_tag(here), first_value(here)) { fail PatternError.malformed(offset) }
+  true
+}
+
+internal spec fn has_fields(tag: Int, value: [u8]) -> Bool {
+  match tag {
+    4 => value.size >= 4
+      and are_whole_rows(Int(value[2]) + 256 * Int(value[3]), value[4..])
+      and are_symbols(value[4..])
+    5 => value.size >= 3 and is_utf8(value[3..])
+    6 => value.size >= 6 and is_utf8(value[6..])
+    else => false
+  }
+}
+
+internal spec fn finds_named_group(here: [u8], offset: Size, tag: Int) -> Bool
+    fails ReadError | PatternError {
+  require offset + here.size <= 1 << 56
+
+  if not finds_item(here, offset) { return false }
+  if stated_tag(here) != tag { fail PatternError.misplaced(offset) }
+
+  name = skip_unfamiliar(first_value(here))
+  name_offset = offset + header_size + first_value(here).size - name.size
+  if not finds_item(name, name_offset) or stated_tag(name) != 3 {
+    fail PatternError.unnamed(offset)
+  }
+
+  if not is_utf8(first_value(name)) { fail PatternError.malformed(name_offset) }
+  true
+}
+
+// Whether the first item would be written as exactly these bytes.
+internal spec fn is_instruction_at(here: [u8], instruction: Instruction) -> Bool {
+  starts_with_item(here)
+    and stated_tag(here) == instruction_tag(instruction)
+    and first_value(here) == instruction_value(instruction)
+}
+
+// Whether the first item has this name, and the cursor is on all that follows the name inside it.
+internal spec fn is_named_group_at(here: [u8], offset: Size, name: Str, contents: Cursor) -> Bool {
+  if not starts_with_item(here) { return false }
+  inside = skip_unfamiliar(first_value(here))
+  starts_with_item(inside)
+    and first_value(inside) == name.bytes
+    and contents.rest == after_first(inside)
+    and contents.offset + contents.rest.size == offset + header_size + stated_length(here)
+}
