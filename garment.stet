@@ -14,11 +14,12 @@ pub module
 
 import masks
 import ./knitpack {
-  Cursor, Item, ReadError, Tag, Writer, after_first, cache_line, fault_at, first_value, header_size,
-  item_bytes, prefetch_distance, starts_with_item, stated_length, stated_tag, states_group,
+  Cursor, Item, ReadError, Tag, Writer, after_first, cache_line, fault_at, first_value,
+  header_reads_back, header_size, max_length, item_bytes, prefetch_distance, starts_with_item,
+  stated_length, stated_tag, states_group,
 }
 
-part garment_format
+part garment_format, proofs/garment
 
 must not panic
 

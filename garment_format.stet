@@ -53,6 +53,10 @@ internal spec fn garment_value(name: Str, panels: [Panel]) -> [u8] {
 // The rest is about reading. `here` is what's left of a parent once its unfamiliar items have been
 // skipped, and `offset` is where that starts in the whole buffer.
 
+internal spec fn Garments.place(self) -> Cursor { @cursor }
+internal spec fn Panels.place(self) -> Cursor { @cursor }
+internal spec fn Instructions.place(self) -> Cursor { @cursor }
+
 internal spec fn is_familiar(tag: Int) -> Bool { 1 <= tag <= 6 }
 
 // Stops at a familiar item, at damage or at the end.

@@ -24,3 +24,30 @@ test "holds tells every two of these trees apart" {
 
 // The claims take their limit from the code, so this ties it to the format.
 expect max_length == 2.pow(32) - 1
+
+fn panel_with(name: Str, row: u16, count: Size) -> Panel {
+  change = garment.YarnChange { row, carrier: 0, yarn: "red" }
+  Panel { name, instructions: List.filled(count, Instruction.yarn_change(change)) }
+}
+
+test "holds_garments tells every two of these wardrobes apart" {
+  hat = Garment { name: "hat", panels: [] }
+  var wardrobes: List<List<Garment>> = [[], [hat], [hat, hat], [Garment { ..hat, name: "cap" }]]
+  for (name, row, count) in [("a", 0, 0), ("b", 0, 0), ("a", 0, 1), ("a", 1, 1), ("a", 0, 2)] {
+    panel = panel_with(name, u16(row), count)
+    wardrobes.push([Garment { ..hat, panels: [panel] }])
+    wardrobes.push([Garment { ..hat, panels: [panel, panel] }])
+  }
+
+  for wardrobe in wardrobes {
+    var writer = Writer()
+    for each_garment in wardrobe {
+      garment.write(edit writer, each_garment.name, each_garment.panels)
+    }
+
+    bytes = writer.finish()
+    for other in wardrobes {
+      expect holds_garments(garment.read(bytes), other) == (other == wardrobe)
+    }
+  }
+}
