@@ -2,6 +2,7 @@
 
 ## Open questions
 - Should a buffer that's cut exactly between two top-level items be an error? SPEC.md asks for one when an *item* is cut off, and here none is, so it reads as a shorter buffer, and an empty buffer holds no items. A sender who needs to notice that can put everything in one group.
+- Should a loop over garments, panels or instructions go on after it refuses an item? SPEC.md doesn't say. It does go on (rule 7), which lets a tool list every fault, but a caller who ignores the error gets a pattern with a piece missing.
 
 ## Rules that must always hold
 1. What I wrote reads back with the same tags, values and nesting.
@@ -10,6 +11,7 @@
 4. The writer gives me no bytes while an item is open, or if one was too long for its length field.
 5. An item that I don't know is skipped whole, and doesn't change how the rest is read.
 6. Reading copies nothing and allocates nothing, and a few million items take seconds at most.
+7. If I go on after an error in a loop over garments, panels or instructions, I lose only the item, garment or panel at fault, or else I get the same error on every later call. README.md says which, for each kind of error.
 
 ## Other rules
 - After `finish` is refused for an open item, the caller can close it and finish. Any other refusal is final for that writer, and names the first thing that went wrong.

@@ -38,6 +38,17 @@ fn main() {
 ```
 A loop fails when it reaches a bad item, and the error has that item's offset in the buffer. If you mustn't act on part of a bad pattern, loop over all of it once first, which is cheap.
 
+### Going on after an error
+You can call `next()` again after it fails. What that gives depends on the error.
+
+| Error | Cause | The next call |
+|-|-|-|
+| `PatternError`: `malformed`, `misplaced` or `unnamed` | An item is whole, but is wrong for its tag or its place. | Goes on after that item. If the fault is in a garment's or panel's name, it goes on after that whole garment or panel. |
+| `ReadError`: `cut_off` or `overrun` | One of the loop's own items is damaged, so there's no telling where the next one starts. | Gives the same error, and so does every later call. The loop never ends. |
+| The same | A garment or panel is whole, but is damaged inside, at or before its name. | Goes on after that garment or panel. |
+
+So it's always safe to go on after a `PatternError`. If you go on after a `ReadError` too, stop when you get the same one twice in a row. An error in an inner loop doesn't move the loop around it. **What was refused is left out,** so a loop that ends after an error hasn't given you the whole pattern, and shouldn't be knitted as if it had.
+
 ## Items of your own
 ```stet
 import knit/knitpack { Cursor, Writer }

@@ -85,7 +85,7 @@ spec fn first_fault(bytes: [u8], offset: Size) -> ReadError? {
   fault_among(bytes, offset) else fault_inside(bytes, offset)
 }
 
-spec fn fault_among(bytes: [u8], offset: Size) -> ReadError? {
+internal spec fn fault_among(bytes: [u8], offset: Size) -> ReadError? {
   require offset + bytes.size <= 1 << 56
 
   if bytes.size == 0 { return none }

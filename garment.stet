@@ -72,6 +72,9 @@ pub data Panel { name: Str, instructions: List<Instruction> }
 pub type GarmentView { pub readonly name: Str, contents: Cursor }
 pub type PanelView { pub readonly name: Str, contents: Cursor }
 
+// A call of `next` that fails has passed the item at fault, or the garment or panel that it's in,
+// so you can go on. But if one of the loop's own items is cut off or overruns, the loop stays
+// there, and gives that ReadError on every later call.
 pub type Garments { cursor: Cursor }
 pub type Panels { cursor: Cursor }
 pub type Instructions { cursor: Cursor }

@@ -169,3 +169,70 @@ test "a garment that's cut anywhere is an error" {
     expect read_all(bytes[..size]) fails ReadError.cut_off(0) | ReadError.overrun(0)
   }
 }
+
+// Asks a loop `times` times, going on after each error, and describes each answer.
+fn answers(times: Size, ask: fn() -> Str? fails ReadError | PatternError) -> List<Text> {
+  List.filled_by(times, _ => Text(ask() else "end") catch error {
+    match error {
+      ReadError(:cut_off(at)) => "cut off {at}"
+      ReadError(:overrun(at)) => "overrun {at}"
+      ReadError(:not_a_group(at)) => "not a group {at}"
+      PatternError(:malformed(at)) => "malformed {at}"
+      PatternError(:misplaced(at)) => "misplaced {at}"
+      PatternError(:unnamed(at)) => "unnamed {at}"
+    }
+  })
+}
+
+fn instruction_answers(times: Size, bytes: [u8]) -> List<Text> {
+  var rest = Instructions { cursor: Cursor(bytes) }
+  answers(times, () => if try rest.next() is :shaping(shaping) { shaping.note } else { "other" })
+}
+
+// The tag is a garment's or a panel's.
+fn group_answers(tag: u8, times: Size, bytes: [u8]) -> List<Text> {
+  var garments = read(bytes), panels = Panels { cursor: Cursor(bytes) }
+  answers(times, () => if tag == 1 { garments.next()?.name } else { panels.next()?.name })
+}
+
+test "the loop over instructions goes on after a refused item" {
+  (bad, error): (List<u8>, Text) = each(
+    ([5, 0, 2, 0, 0, 0, 7, 0], "malformed 0"),  // A yarn change of only two bytes.
+    ([5, 0x80, 0, 0, 0, 0], "malformed 0"),
+    ([3, 0, 0, 0, 0, 0], "misplaced 0"),
+  )
+
+  expect instruction_answers(4, bad + written(:shaping(cuff))) == [error, "cuff", "end", "end"]
+}
+
+test "the loop over instructions stays at damage, even after an unfamiliar item" {
+  good = written(:shaping(cuff))
+  start = good + [9, 0, 0, 0, 0, 0]
+  expect instruction_answers(3, start + [6, 0]) == ["cuff", "cut off 22", "cut off 22"]
+  expect instruction_answers(3, start + [9, 0, 17, 0, 0, 0] + good)
+    == ["cuff", "overrun 22", "overrun 22"]
+}
+
+test "a garment or panel that's refused, or damaged before its name, is passed whole" {
+  tag: u8 = each(1, 2)
+  (bad, error): (List<u8>, Text) = each(
+    ([tag, 0, 0, 0, 0, 0], "malformed 0"),
+    ([3 - tag, 0x80, 0, 0, 0, 0], "misplaced 0"),
+    ([tag, 0x80, 6, 0, 0, 0, 9, 0, 0, 0, 0, 0], "unnamed 0"),
+    ([tag, 0x80, 7, 0, 0, 0, 3, 0, 1, 0, 0, 0, 0xff], "malformed 6"),
+    ([tag, 0x80, 1, 0, 0, 0, 3], "cut off 6"),
+    ([tag, 0x80, 6, 0, 0, 0, 3, 0, 1, 0, 0, 0], "overrun 6"),
+  )
+
+  good: List<u8> = [tag, 0x80, 7, 0, 0, 0, 3, 0, 1, 0, 0, 0, 'a']
+  expect group_answers(tag, 4, bad + good) == [error, "a", "end", "end"]
+}
+
+test "the loops over garments and panels stay at damage among their own items" {
+  tag: u8 = each(1, 2)
+
+  // The last byte is damage too, but it's after the name, so it's for the inner loop to find.
+  good: List<u8> = [tag, 0x80, 8, 0, 0, 0, 3, 0, 1, 0, 0, 0, 'a', 0xff]
+  expect group_answers(tag, 3, good + good[..5]) == ["a", "cut off 14", "cut off 14"]
+  expect group_answers(tag, 3, good + good[..13]) == ["a", "overrun 14", "overrun 14"]
+}

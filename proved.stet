@@ -1,15 +1,16 @@
 // Laws that take several calls, such as the round trip for every tree of items. This file is only
 // here for its proofs. It has no "pub module" line, so the package's users can't import it.
 import ./garment {
-  Garments, Instruction, Instructions, Panel, Panels, garment_value, instruction_bytes,
-  instruction_is_found, instructions_bytes, name_bytes, named_group_is_found, panels_bytes,
+  GarmentView, Garments, Instruction, Instructions, Panel, PanelView, Panels, PatternError,
+  has_stepped, skip_unfamiliar, garment_value, instruction_bytes, instruction_is_found,
+  instructions_bytes, name_bytes, named_group_is_found, panels_bytes,
 }
 import ./knitpack {
-  Cursor, Length, Tag, Writer, header, header_reads_back, is_intact, item_bytes, item_count,
-  max_length,
+  Cursor, Length, ReadError, Tag, Writer, after_first, fault_among, fault_at, starts_with_item,
+  header, header_reads_back, is_intact, item_bytes, item_count, max_length,
 }
 
-part laws/garments
+part laws/garments, laws/errors
 
 pub type Node =
   | leaf(Tag, List<u8>)
