@@ -2,15 +2,16 @@
 // here for its proofs. It has no "pub module" line, so the package's users can't import it.
 import ./garment {
   GarmentView, Garments, Instruction, Instructions, Panel, PanelView, Panels, PatternError,
-  has_stepped, skip_unfamiliar, garment_value, instruction_bytes, instruction_is_found,
-  instructions_bytes, name_bytes, named_group_is_found, panels_bytes,
+  has_stepped, instructions_differ, is_familiar, skip_unfamiliar, garment_value, instruction_bytes,
+  instruction_is_found, instructions_bytes, name_bytes, named_group_is_found, panels_bytes,
 }
 import ./knitpack {
-  Cursor, Length, ReadError, Tag, Writer, after_first, fault_among, fault_at, starts_with_item,
-  header, header_reads_back, is_intact, item_bytes, item_count, max_length,
+  Cursor, Length, ReadError, Tag, Writer, after_first, fault_among, fault_at, first_value,
+  stated_tag, states_group, starts_with_item, header, header_reads_back, is_intact, item_bytes,
+  item_count, max_length,
 }
 
-part laws/garments, laws/errors
+part laws/garments, laws/errors, laws/unfamiliar
 
 pub type Node =
   | leaf(Tag, List<u8>)

@@ -51,3 +51,33 @@ test "holds_garments tells every two of these wardrobes apart" {
     }
   }
 }
+
+test "give_the_same tells these buffers apart, and overlooks only unfamiliar items" {
+  name: Node = :leaf(3, ['a'])
+  unfamiliar: Node = :group(7, [:leaf(3, ['z'])])
+  contents: List<List<Node>> = [
+    [],  // This is unnamed.
+    [name],
+    [:leaf(3, ['b'])],
+    [name, name],          // This is misplaced.
+    [name, :leaf(5, [])],  // This is malformed.
+    [name, :leaf(5, [0, 0, 0])],
+    [name, :leaf(5, [1, 0, 0])],
+  ]
+
+  for at, items in contents {
+    plain = written([:group(1, [name, :group(2, items)])])
+    for other, other_items in contents {
+      panel: Node = :group(2, other_items.flat_map(item => [unfamiliar, item]))
+      padded = written([unfamiliar, :group(1, [unfamiliar, name, panel, unfamiliar])])
+      expect unfamiliar_items_change_nothing(plain, padded, 6) == (other == at)
+    }
+  }
+
+  expect not unfamiliar_items_change_nothing([1], [1, 0x80, 1, 0, 0, 0], 1)
+  expect not unfamiliar_items_change_nothing(
+    written([:group(1, [name])]),
+    written([:group(1, [:leaf(3, [])])]),
+    1,
+  )
+}

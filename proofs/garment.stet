@@ -58,7 +58,7 @@ proof fn fields_are_accepted(instruction: Instruction) {
 }
 
 // No two instructions are written the same.
-proof fn instructions_differ(a: Instruction, b: Instruction) {
+internal proof fn instructions_differ(a: Instruction, b: Instruction) {
   require instruction_tag(a) == instruction_tag(b), instruction_value(a) == instruction_value(b)
   claim a == b
 }
