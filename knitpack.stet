@@ -8,7 +8,7 @@
 
 pub module
 
-part cursor, writer, format, proofs/validate
+part cursor, writer, format, proofs/validate, proofs/writer
 
 // Every index and sum has to be proved safe, so no input can crash a program that reads it.
 must not panic

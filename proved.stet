@@ -7,11 +7,12 @@ import ./garment {
 }
 import ./knitpack {
   Cursor, Length, ReadError, Tag, Writer, after_first, fault_among, fault_at, first_value,
-  stated_tag, states_group, starts_with_item, header, header_reads_back, is_intact, item_bytes,
+  stated_tag, states_group, putting_keeps_intact, opening_keeps_intact, appending_keeps_intact,
+  closing_keeps_intact, starts_with_item, header, header_reads_back, is_intact, item_bytes,
   item_count, max_length,
 }
 
-part laws/garments, laws/errors, laws/unfamiliar
+part laws/calls, laws/garments, laws/errors, laws/unfamiliar
 
 pub type Node =
   | leaf(Tag, List<u8>)

@@ -145,21 +145,7 @@ pub fn Writer.append(edit self, more: [u8]) {
 
 // Closes the innermost open item, and fills in its length.
 pub fn Writer.close(edit self) {
-  spec before = old self
-
-  claim if before.innermost() is some(innermost) {
-    spec start = innermost.offset + header_size
-    spec value = before.written()[start..]
-    (@problem is none) == (before.problem is none and value.size <= @length_limit)
-      and @leaf is none
-      and before.open_groups
-        == if before.leaf is none { @open_groups + [innermost] } else { @open_groups }
-      and if @problem is none {
-        @written() == before.written()[..innermost.offset + 2] + length_field(value.size) + value
-      }
-  } else {
-    @problem is not none
-  }
+  claim has_closed(old self, self)
 
   item = (@leaf.take() else @open_groups.pop()) else return @refuse(:nothing_to_close)
   length = @size - item.offset - header_size
@@ -175,9 +161,18 @@ pub fn Writer.close(edit self) {
 pub fn Writer.finish(edit self) -> List<u8> fails WriteError {
   claim fails == (old @problem is not none or old @leaf is not none or old @open_groups.size > 0)
   claim if succeeds {
-    result == (old self).written() and @size == 0
+    result == (old self).written() and @size == 0 and @takes_items() and @open_groups.size == 0
   } else {
     identical(self, old self)
+  }
+
+  // It names the first thing that went wrong, or else the innermost open item.
+  claim if fails error {
+    if @problem is some(problem) {
+      error == problem
+    } else {
+      @innermost() is some(item) and error == :still_open(item.tag)
+    }
   }
 
   if @problem is some(problem) { fail problem }
@@ -308,5 +303,17 @@ spec fn has_opened(before: Writer, after: Writer, tag: Tag, is_group: Bool) -> B
       after.open_groups == before.open_groups + [item] and after.leaf is none
     } else {
       after.open_groups == before.open_groups and after.leaf == item
+    }
+}
+
+spec fn has_closed(before: Writer, after: Writer) -> Bool {
+  innermost = before.innermost() else return after.problem is not none
+  value = before.written()[innermost.offset + header_size..]
+  (after.problem is none) == (before.problem is none and value.size <= after.length_limit)
+    and after.leaf is none
+    and before.open_groups
+      == if before.leaf is none { after.open_groups + [innermost] } else { after.open_groups }
+    and if after.problem is none {
+      after.written() == before.written()[..innermost.offset + 2] + length_field(value.size) + value
     }
 }

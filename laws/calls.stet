@@ -1,0 +1,64 @@
+// What the writer gives after any calls at all, in any order.
+
+part of proved
+
+pub type Call = put(Tag, List<u8>) | open_group(Tag) | open_leaf(Tag) | append(List<u8>) | close
+
+// If `finish` gives bytes, then every item that was opened has been closed, and `validate` accepts
+// the bytes.
+pub fn no_calls_give_bad_bytes(calls: [Call], limit: Length) -> Bool {
+  claim result
+
+  var writer = Writer(limit), unclosed = 0
+  for call in calls {
+    invariant if writer.is_sound() { writer.is_intact_so_far() and writer.depth() == unclosed }
+
+    make_call(edit writer, call)
+    unclosed += depth_change(call)
+  }
+
+  bytes = writer.finish() catch _ { return true }
+  _ = knitpack.validate(bytes) catch _ { return false }
+  unclosed == 0
+}
+
+fn make_call(edit writer: Writer, call: Call) {
+  spec before = old writer
+
+  claim if writer.is_sound() {
+    before.is_sound() and writer.depth() == before.depth() + depth_change(call)
+  }
+
+  claim if writer.is_sound() and before.is_intact_so_far() { writer.is_intact_so_far() }
+
+  match call {
+    :put(tag, value) => {
+      writer.put(tag, value)
+      proof putting_keeps_intact(before, writer, tag, value)
+    }
+    :open_group(tag) => {
+      writer.open_group(tag)
+      proof opening_keeps_intact(before, writer, tag, true)
+    }
+    :open_leaf(tag) => {
+      writer.open_leaf(tag)
+      proof opening_keeps_intact(before, writer, tag, false)
+    }
+    :append(more) => {
+      writer.append(more)
+      proof appending_keeps_intact(before, writer, more)
+    }
+    :close => {
+      writer.close()
+      proof closing_keeps_intact(before, writer)
+    }
+  }
+}
+
+fn depth_change(call: Call) -> Int {
+  match call {
+    :open_group(_) | :open_leaf(_) => 1
+    :put(_, _) | :append(_) => 0
+    :close => -1
+  }
+}
