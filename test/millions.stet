@@ -22,6 +22,20 @@ fn write_wardrobe() -> List<u8> {
   writer.finish()
 }
 
+// Nests every item inside the last, so that `validate` has to use its second method.
+fn write_nest() -> List<u8> {
+  var writer = Writer()
+  for _ in 0..items { writer.open_group(9) }
+  for _ in 0..items { writer.close() }
+  writer.finish()
+}
+
+// Returns the offset of the item that's cut short when the last byte is lost.
+fn find_cut(bytes: [u8]) -> Int {
+  _ = knitpack.validate(bytes[..bytes.size - 1]) catch :overrun(offset) { return offset }
+  panic("a cut buffer was accepted")
+}
+
 fn count_items(cursor: Cursor) -> Int {
   max_depth 3  // The levels are garments, panels and instructions.
 
@@ -68,4 +82,8 @@ fn main() {
   time_reading("walk", items, () => count_items(Cursor(bytes)))
   time_reading("validate", items, () => knitpack.validate(bytes))
   time_reading("decode", garments * panels_per_garment * rows_per_panel, () => sum_rows(bytes))
+  time_reading("refuse a cut", bytes.size - bytes.size / garments, () => find_cut(bytes))
+
+  nest = write_nest()
+  time_reading("validate a nest", items, () => knitpack.validate(nest))
 }
