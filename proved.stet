@@ -2,14 +2,13 @@
 // here for its proofs. It has no "pub module" line, so the package's users can't import it.
 import ./garment {
   GarmentView, Garments, Instruction, Instructions, Panel, PanelView, Panels, PatternError,
-  has_stepped, instructions_differ, is_familiar, skip_unfamiliar, garment_value, instruction_bytes,
-  instruction_is_found, instructions_bytes, name_bytes, named_group_is_found, panels_bytes,
+  garment_value, has_stepped, instruction_bytes, instruction_is_found, instructions_bytes,
+  instructions_differ, is_familiar, name_bytes, named_group_is_found, panels_bytes, skip_unfamiliar,
 }
 import ./knitpack {
-  Cursor, Length, ReadError, Tag, Writer, after_first, fault_among, fault_at, first_value,
-  stated_tag, states_group, putting_keeps_intact, opening_keeps_intact, appending_keeps_intact,
-  closing_keeps_intact, starts_with_item, header, header_reads_back, is_intact, item_bytes,
-  item_count, max_length,
+  Cursor, Length, ReadError, Tag, Writer, after_first, closing_keeps_intact, fault_among, fault_at,
+  first_value, header, header_reads_back, is_intact, item_bytes, item_count, max_length,
+  starts_with_item, stated_tag, states_group,
 }
 
 part laws/calls, laws/garments, laws/errors, laws/unfamiliar

@@ -32,22 +32,10 @@ fn make_call(edit writer: Writer, call: Call) {
   claim if writer.is_sound() and before.is_intact_so_far() { writer.is_intact_so_far() }
 
   match call {
-    :put(tag, value) => {
-      writer.put(tag, value)
-      proof putting_keeps_intact(before, writer, tag, value)
-    }
-    :open_group(tag) => {
-      writer.open_group(tag)
-      proof opening_keeps_intact(before, writer, tag, true)
-    }
-    :open_leaf(tag) => {
-      writer.open_leaf(tag)
-      proof opening_keeps_intact(before, writer, tag, false)
-    }
-    :append(more) => {
-      writer.append(more)
-      proof appending_keeps_intact(before, writer, more)
-    }
+    :put(tag, value) => writer.put(tag, value)
+    :open_group(tag) => writer.open_group(tag)
+    :open_leaf(tag) => writer.open_leaf(tag)
+    :append(more) => writer.append(more)
     :close => {
       writer.close()
       proof closing_keeps_intact(before, writer)

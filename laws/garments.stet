@@ -38,8 +38,6 @@ fn holds_garments(start: Garments, garments: [Garment]) -> Bool {
     invariant if is_written { rest.place().rest == garments_bytes(garments[at..]) }
 
     spec later = garments_bytes(garments[at + 1..])
-    prove garments_bytes(garments[at..])
-      == item_bytes(1, true, garment_value(expected.name, expected.panels)) + later
     proof named_group_is_found(rest.place(), 1, expected.name, panels_bytes(expected.panels), later)
     view = rest.next() else return false
     if view.name != expected.name or not holds_panels(view.panels(), expected.panels) {

@@ -32,8 +32,6 @@ pub proof fn padding_goes_before_any_item(
 ) {
   require not (1 <= tag <= 6), value.size <= max_length, is_padded(plain, padded)
   claim is_padded(plain, item_bytes(tag, is_group, value) + padded)
-
-  header_reads_back(tag, is_group, value, padded)
 }
 
 pub proof fn padding_goes_inside_or_after_any_item(
@@ -52,7 +50,6 @@ pub proof fn padding_goes_inside_or_after_any_item(
   )
 
   header_reads_back(tag, is_group, value, plain)
-  header_reads_back(tag, is_group, padded_value, padded)
 }
 
 // However often the loops are asked, and even after errors, both buffers give the same answers at

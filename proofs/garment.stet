@@ -17,11 +17,6 @@ internal proof fn instruction_is_found(cursor: Cursor, instruction: Instruction,
   if here == instruction_bytes(instruction) + later and here.size <= max_length {
     header_reads_back(instruction_tag(instruction), false, instruction_value(instruction), later)
     fields_are_accepted(instruction)
-    prove every found: Instruction {
-      if is_instruction_at(here, found) { found == instruction }
-    } by {
-      instructions_differ(found, instruction)
-    }
   }
 }
 
@@ -49,7 +44,6 @@ internal proof fn named_group_is_found(
 
   if here == item_bytes(tag, true, value) + later and value.size <= max_length {
     header_reads_back(tag, true, value, later)
-    header_reads_back(3, false, name.bytes, contents)
   }
 }
 

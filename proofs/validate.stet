@@ -77,9 +77,6 @@ proof fn flat_walk_covers(buffer: [u8], start: Size, end: Size) {
 
   if start < end {
     spec next = start + header_size + stated_length(items)
-    prove first_value(items) == buffer[start + header_size..next]
-    prove first_value(buffer[start..]) == buffer[start + header_size..next]
-    prove after_first(items) == buffer[next..end]
     flat_walk_covers(buffer, next, end)
     if fault_among(first_value(items), start + header_size) is none {
       flat_walk_covers(buffer, start + header_size, next)
