@@ -236,3 +236,11 @@ test "the loops over garments and panels stay at damage among their own items" {
   expect group_answers(tag, 3, good + good[..5]) == ["a", "cut off 14", "cut off 14"]
   expect group_answers(tag, 3, good + good[..13]) == ["a", "overrun 14", "overrun 14"]
 }
+
+test "each error's message says what went wrong, and where" {
+  expect "{ChartError.not_rectangular}" == "a chart needs one or more whole rows of stitches"
+  expect "{ChartError.unknown_stitch(7)}" == "symbol 7 of the chart isn't a stitch"
+  expect "{PatternError.malformed(7)}" == "the item at byte 7 doesn't hold what its tag calls for"
+  expect "{PatternError.misplaced(7)}" == "the item at byte 7 doesn't belong where it is"
+  expect "{PatternError.unnamed(7)}" == "the garment or panel at byte 7 doesn't begin with a name"
+}

@@ -160,3 +160,16 @@ test "nesting can be far deeper than a call stack" {
   for _ in 0..depth { writer.close() }
   expect validate(writer.finish()) == depth
 }
+
+test "each error's message says what went wrong, and where" {
+  expect "{ReadError.cut_off(7)}" == "the header of the item at byte 7 is cut off"
+  expect "{ReadError.overrun(7)}" == "the item at byte 7 is longer than the room that's left for it"
+  expect "{ReadError.not_a_group(7)}" == "the item at byte 7 isn't a group"
+
+  too_long = WriteError.too_long(TooLong { tag: 7, length: 11, limit: 10 })
+  expect "{too_long}" == "an item with tag 7 has 11 bytes, but length_limit is 10"
+  expect "{WriteError.still_open(7)}" == "an item with tag 7 is still open"
+  expect "{WriteError.nothing_to_close}" == "close was called with no item open"
+  expect "{WriteError.no_open_leaf}" == "bytes were appended with no leaf open"
+  expect "{WriteError.item_in_leaf(7)}" == "an item with tag 7 was written inside a leaf"
+}
