@@ -43,8 +43,8 @@ You can call `next()` again after it fails. What that gives depends on the error
 
 | Error | Cause | The next call |
 |-|-|-|
-| `PatternError`: `malformed`, `misplaced` or `unnamed` | An item is whole, but is wrong for its tag or its place. | Goes on after that item. If the fault is in a garment's or panel's name, it goes on after that whole garment or panel. |
-| `ReadError`: `cut_off` or `overrun` | One of the loop's own items is damaged, so there's no telling where the next one starts. | Gives the same error, and so does every later call. The loop never ends. |
+| `PatternError`: `malformed`, `misplaced` or `unnamed` | An item is whole, but is wrong for its tag or its place. | Goes on after that item. If it's inside a garment or panel, at or before the name, the whole garment or panel is passed. |
+| `ReadError`: `cut_off` or `overrun` | One of the loop's own items is damaged, so there's no telling where the next one starts. | Gives the same error, and so does every later call. It never returns none. |
 | The same | A garment or panel is whole, but is damaged inside, at or before its name. | Goes on after that garment or panel. |
 
 So it's always safe to go on after a `PatternError`. If you go on after a `ReadError` too, stop when you get the same one twice in a row. An error in an inner loop doesn't move the loop around it. **What was refused is left out,** so a loop that ends after an error hasn't given you the whole pattern, and shouldn't be knitted as if it had.
@@ -105,18 +105,36 @@ A buffer is a series of items. Numbers are little-endian, text is UTF-8, and the
 The symbols are `.` knit, `-` purl, `v` slip, `o` yarn over, and `/` and `\` for decreases that lean right and left. Other tags are yours, and `garment.read` skips them wherever they are.
 
 ## What's proved
-- Any tree of items that's written with `put`, `open_group` and `close` reads back with the same tags, values and nesting. With the default limit, the writer accepts the tree exactly when each item fits its length field (proved.stet).
-- Whatever the bytes are, a cursor returns only the item that the next header describes, from inside its parent. It fails exactly when that header is cut off or its length overruns the parent, and ends only at the parent's end.
-- `finish` fails exactly when an item is open or an earlier call went wrong, as by closing an item that's over the limit.
-- A chart holds only known stitches. `chart.stitch` returns the one whose symbol is at that row and column, and returns none exactly when that's outside the chart.
+The claims compare the code with a description of the format, in format.stet and garment_format.stet. Rules that take several calls are in proved.stet and laws/, and proofs/ has only lemmas.
+
+**Writing, and reading back**
+- Any tree of items reads back with the same tags, values and nesting, whether its leaves are written whole or in pieces. The writer accepts the tree exactly when each item is within its limit.
+- Any garments read back with the same names, panels and instructions, in the same order. They're accepted exactly when each garment is within the limit.
+- `garment.write` and `write_instruction` add just the bytes that the format calls for, after any earlier calls. They're refused only if the item is over the limit, a leaf is open or an earlier call went wrong.
+- `finish` fails exactly when an item is open or an earlier call went wrong, as by closing an item that's over the limit. Whatever calls of the writer's methods came first, `validate` accepts any bytes that it gives.
+
+**Reading any bytes**
+- A cursor returns only the item that the next header describes, from inside its parent. It fails exactly when that header is cut off or its length overruns the parent, and ends only at the parent's end.
+- `validate` succeeds exactly when no cursor would fail at any depth, and counts the items that they'd find. That covers both of its methods. It refuses a written buffer that's cut partway through a top-level item.
+- The loops over garments, panels and instructions return what the bytes hold, and refuse exactly the items that are damaged, malformed, misplaced or unnamed. They go on or stay as "Going on after an error" says, so a caller who stops at a repeated error always finishes.
+- Putting unfamiliar items anywhere in a buffer changes nothing that those loops give, apart from the offsets in errors.
+- Which error a cursor, `validate` or a loop gives, and its offset.
+
+**Charts**
+- `Chart` accepts exactly one or more whole rows of known stitches, and keeps what it was given. Every chart is like that, including one that was read. An `unknown_stitch` error names the first.
+- `chart.stitch` returns the stitch whose symbol is at that row and column, and returns none exactly when that's outside the chart.
+
+**Every call**
 - No call of the package can panic, short of running out of memory. (A tag or a limit that's outside its range is a bug in the caller, and is checked at run time where it's passed.)
 - Cursors, `validate` and the loops over garments, panels and instructions never allocate, and each of their calls ends.
 
+**Where the proofs stop.** They take the standard library's claims as given, such as what valid UTF-8 is. `validate` checks only lengths, so a buffer that it accepts can still give a `PatternError`. Nothing notices a changed byte that leaves a good pattern, or a cut that falls exactly between two top-level items.
+
 ## What's only tested
-- That `validate` gives the right answer, and that leaves written in pieces read back. Both are compared with a plain version of the format.
-- That garments read back the same, that unfamiliar items in them are skipped, that malformed ones are refused, and that `Chart` accepts every good chart. Charts and instructions are compared with a plain version too.
-- Which error is given, and its offset.
-- Speed. test/millions.stet checks that reading five million items takes seconds at most, and slow/longest_item.stet tries a 4 GiB item.
+- That the description of the format matches the tables above, and that each stitch has the right symbol. Tests have bytes that were worked out by hand, and compare the package with plain versions in tests/.
+- That the functions with which the laws compare two readings, such as `holds`, notice a difference.
+- Which `WriteError` each mistake gives, and the words of each error's message.
+- Speed. test/millions.stet checks that reading five million items takes seconds at most, by either of `validate`'s methods too, and slow/longest_item.stet tries a 4 GiB item.
 
 ## Speed
 bench/order_book.stet times a day's orders, which are 10,000 garments with 5.2 million items in 224 MB. These times are from one core of a recent Xeon, and bench/unusual.stet times tiny and unusual inputs.
