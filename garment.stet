@@ -274,18 +274,21 @@ pub inline fn write_instruction(edit writer: Writer, instruction: Instruction) {
 
 // Returns the garments in a buffer, to loop over.
 pub fn read(buffer: [u8]) -> Garments {
+  claim result.cursor.rest == buffer and result.cursor.offset == 0
   claim never allocates
 
   Garments { cursor: Cursor(buffer) }
 }
 
 pub fn GarmentView.panels(self) -> Panels {
+  claim identical(result.cursor, @contents)
   claim never allocates
 
   Panels { cursor: @contents }
 }
 
 pub fn PanelView.instructions(self) -> Instructions {
+  claim identical(result.cursor, @contents)
   claim never allocates
 
   Instructions { cursor: @contents }

@@ -170,6 +170,16 @@ test "a garment that's cut anywhere is an error" {
   }
 }
 
+test "a stray byte at any depth is an error, with its offset in the whole buffer" {
+  // Each is the last byte of its parent, and comes straight after the name if there is one.
+  expect read_all([9]) fails ReadError.cut_off(0)
+  expect read_all([1, 0x80, 7, 0, 0, 0, 3, 0, 0, 0, 0, 0, 9]) fails ReadError.cut_off(12)
+  expect read_all([
+    1, 0x80, 19, 0, 0, 0, 3, 0, 0, 0, 0, 0,
+    2, 0x80, 7, 0, 0, 0, 3, 0, 0, 0, 0, 0, 9,
+  ]) fails ReadError.cut_off(24)
+}
+
 // Asks a loop `times` times, going on after each error, and describes each answer.
 fn answers(times: Size, ask: fn() -> Str? fails ReadError | PatternError) -> List<Text> {
   List.filled_by(times, _ => Text(ask() else "end") catch error {
