@@ -28,6 +28,14 @@ test "a chart gives its stitches by row and column" {
   }
 }
 
+// The claims and the other tests take the symbols from `Stitch`, so this ties it to the format.
+test "each symbol is the stitch that the README says" {
+  chart = Chart(0, 6, `.-vo/\`)
+  expect List.filled_by(6, column => chart.stitch(0, column))
+    == [:knit, :purl, :slip, :yarn_over, :right_decrease, :left_decrease]
+  expect Stitch.all.size == 6
+}
+
 test "a chart has whole rows of known stitches" {
   expect Chart(0, 0, "..") fails :not_rectangular
   expect Chart(0, 2, "") fails :not_rectangular
