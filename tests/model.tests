@@ -1,5 +1,5 @@
 // Compares the package with a plain version of the format, which builds trees and copies freely.
-import knitpack { Cursor, ReadError, Tag, Writer }
+import knitpack { Cursor, Length, ReadError, Tag, TooLong, WriteError, Writer }
 
 type Node = leaf(Tag, List<u8>) | group(Tag, List<Node>)
 
@@ -164,13 +164,15 @@ type Step = put(Tag, List<u8>) | open_group(Tag) | open_leaf(Tag) | append(List<
 // The plain writer keeps each open item's value apart, and wraps it in a header when it closes.
 type Frame { word: Int, value: List<u8> }
 
-// Returns the bytes that these calls should give, or none if the writer should refuse.
-fn plain_write(steps: [Step], limit: Int) -> List<u8>? {
+// Returns the bytes that these calls should give, or fails with the first mistake among them.
+fn plain_write(steps: [Step], limit: Length) -> List<u8> fails WriteError {
   var frames: List<Frame> = [Frame { word: 32_768, value: [] }]
   for step in steps {
     is_in_leaf = frames[frames.size - 1].word < 32_768
-    if step is not :close and is_in_leaf != (step is :append(_)) { return none }
     match step {
+      :put(tag, _) | :open_group(tag) | :open_leaf(tag) if is_in_leaf => fail :item_in_leaf(tag)
+      :append(_) if not is_in_leaf => fail :no_open_leaf
+      :close if frames.size == 1 => fail :nothing_to_close
       :put(tag, value) => frames.push(Frame { word: tag, value })
       :open_group(tag) => frames.push(Frame { word: tag + 32_768, value: [] })
       :open_leaf(tag) => frames.push(Frame { word: tag, value: [] })
@@ -179,13 +181,18 @@ fn plain_write(steps: [Step], limit: Int) -> List<u8>? {
     }
 
     if step is :put(_, _) | :close {
-      done = try frames.pop()
-      if frames.is_empty() or done.value.size > limit { return none }
+      done = frames.remove(frames.size - 1)
+      length = done.value.size
+      if length > limit {
+        fail :too_long(TooLong { tag: done.word % 32_768, length, limit })
+      }
+
       frames[frames.size - 1].value.extend(plain_item(done.word, done.value))
     }
   }
 
-  if frames.size == 1 { frames[0].value } else { none }
+  if frames.size > 1 { fail :still_open(frames[frames.size - 1].word % 32_768) }
+  frames[0].value
 }
 
 fn expect_same_writing(steps: [Step], limit: u8) {
@@ -200,11 +207,16 @@ fn expect_same_writing(steps: [Step], limit: u8) {
     }
   }
 
-  if plain_write(steps, limit) is some(bytes) {
-    expect writer.finish() == bytes
-  } else {
-    expect writer.finish() fails _
+  bytes = plain_write(steps, limit) catch WriteError(error) {
+    _ = writer.finish() catch WriteError(found) {
+      expect found == error
+      return
+    }
+
+    panic("the writer should have refused")
   }
+
+  expect writer.finish() == bytes
 }
 
 test "any calls are accepted or refused as by the plain writer" (steps: List<Step>, limit: u8) {
