@@ -1,7 +1,7 @@
 # Notes
 
 ## Open questions
-- Should a buffer that's cut exactly between two top-level items be an error? SPEC.md asks for one when an *item* is cut off, and here none is, so it reads as a shorter buffer, and an empty buffer holds no items. A sender who needs to notice that can put everything in one group.
+- Should a buffer that's cut exactly between two top-level items be an error? SPEC.md asks for one when an *item* is cut off, and here none is, so it reads as a shorter buffer, and an empty buffer holds no items. So a lost last garment goes unnoticed, unless the sender and the reader both follow "Noticing a lost garment" in README.md. The alternative is an end marker in the format.
 - Should a loop over garments, panels or instructions go on after it refuses an item? SPEC.md doesn't say. It does go on (rule 7), which lets a tool list every fault, but a caller who ignores the error gets a pattern with a piece missing.
 
 ## Rules that must always hold

@@ -49,6 +49,15 @@ You can call `next()` again after it fails. What that gives depends on the error
 
 So it's always safe to go on after a `PatternError`. If you go on after a `ReadError` too, stop when you get the same one twice in a row. An error in an inner loop doesn't move the loop around it. **What was refused is left out,** so a loop that ends after an error hasn't given you the whole pattern, and shouldn't be knitted as if it had.
 
+### Noticing a lost garment
+A buffer that's cut exactly between two garments reads as a shorter one, with no error. To notice that, write the garments inside one group with a tag of your own, and read them from that group's value:
+```stet
+order = Cursor(bytes).first() else fail NoOrder {}  // An empty buffer gives none.
+if order.tag != 100 { fail NoOrder {} }
+for each_garment in garment.read(order.value) { Console.print(each_garment.name) }
+```
+Offsets in the garments' errors then count from the start of that value. **Don't pass such a buffer straight to `garment.read`,** which skips your group with all that's in it, and finds no garments.
+
 ## Items of your own
 ```stet
 import knit/knitpack { Cursor, Writer }

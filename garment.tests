@@ -178,6 +178,23 @@ test "a garment that's cut anywhere is an error" {
   }
 }
 
+test "garments in a group of your own are read from its value, and no cut goes unnoticed" {
+  var writer = Writer()
+  writer.open_group(100)
+  for name in ["hat", "scarf"] { write(edit writer, name, []) }
+  writer.close()
+  bytes = writer.finish()
+
+  expect read_all(bytes) == []
+  order = try Cursor(bytes).first()
+  expect read_all(order.value) == [("hat", []), ("scarf", [])]
+
+  expect Cursor(bytes[..0]).first() is none
+  for size in 1..bytes.size {
+    expect Cursor(bytes[..size]).first() fails :cut_off(0) | :overrun(0)
+  }
+}
+
 test "a stray byte at any depth is an error, with its offset in the whole buffer" {
   // Each is the last byte of its parent, and comes straight after the name if there is one.
   expect read_all([9]) fails ReadError.cut_off(0)
