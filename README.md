@@ -126,7 +126,7 @@ The claims compare the code with a description of the format, in format.stet and
 - A cursor returns only the item that the next header describes, from inside its parent. It fails exactly when that header is cut off or its length overruns the parent, and ends only at the parent's end.
 - `validate` succeeds exactly when no cursor would fail at any depth, and counts the items that they'd find. That covers both of its methods. It refuses a written buffer that's cut partway through a top-level item.
 - The loops over garments, panels and instructions return what the bytes hold, and refuse exactly the items that are damaged, malformed, misplaced or unnamed. They go on or stay as "Going on after an error" says, so a caller who stops at a repeated error always finishes.
-- Putting unfamiliar items anywhere in a buffer changes nothing that those loops give, apart from the offsets in errors.
+- Putting unfamiliar items before or after whole items, at any depth, changes nothing that those loops give, apart from the offsets in errors.
 - Which error a cursor, `validate` or a loop gives, and its offset.
 
 **Charts**
@@ -137,10 +137,10 @@ The claims compare the code with a description of the format, in format.stet and
 - No call of the package can panic, short of running out of memory. (A tag or a limit that's outside its range is a bug in the caller, and is checked at run time where it's passed.)
 - Cursors, `validate` and the loops over garments, panels and instructions never allocate, and each of their calls ends.
 
-**Where the proofs stop.** They take the standard library's claims as given, such as what valid UTF-8 is. `validate` checks only lengths, so a buffer that it accepts can still give a `PatternError`. Nothing notices a changed byte that leaves a good pattern, or a cut that falls exactly between two top-level items.
+**Where the proofs stop.** They take the standard library's claims as given, such as what valid UTF-8 is. `validate` checks only lengths, so a buffer that it accepts can still give a `PatternError`. Nothing notices a cut that falls exactly between two top-level items, or damage that leaves a good pattern. A changed bit in a tag can make a chart or a whole panel unfamiliar, so that it's skipped. Zeros read as empty items with tag 0, which are skipped too, and bytes that are added after a cut can be taken for the ones that were lost. **If your bytes can be damaged on the way, send a checksum with them.**
 
 ## What's only tested
-- That the description of the format matches the tables above, and that each stitch has the right symbol. Tests have bytes that were worked out by hand, and compare the package with plain versions in tests/.
+- That the description of the format matches the tables above, that the default limit is the longest length that they allow, and that each stitch has the right symbol. Tests have bytes that were worked out by hand, and compare the package with plain versions in tests/.
 - That the functions with which the laws compare two readings, such as `holds`, notice a difference.
 - Which `WriteError` each mistake gives, and the words of each error's message.
 - Speed. test/millions.stet checks that reading five million items takes seconds at most, by either of `validate`'s methods too, and slow/longest_item.stet tries a 4 GiB item.
@@ -155,4 +155,4 @@ bench/order_book.stet times a day's orders, which are 10,000 garments with 5.2 m
 | Walk it with cursors | 15 ms |
 | Decode it, and look up every stitch | 110 ms |
 
-A writer uses little more memory than the bytes that it returns. `validate` reads a buffer a second time if it's damaged, or if its groups are nested more than 16 deep.
+A writer of a large buffer uses little more memory than the bytes that it returns, and 16 bytes for each level of nesting. `validate` starts again, by a slower method, if a buffer is damaged, or if its groups are nested more than 16 deep.
