@@ -1,9 +1,7 @@
 # Notes
 
 ## Open questions
-- Should a buffer that's cut exactly between two top-level items be an error? SPEC.md asks for one when an *item* is cut off, and here none is, so it reads as a shorter buffer, and an empty buffer holds no items. So a lost last garment goes unnoticed, unless the sender and the reader both follow "Noticing a lost garment" in README.md. The alternative is an end marker in the format.
-- Should a loop over garments, panels or instructions go on after it refuses an item? SPEC.md doesn't say. It does go on (rule 7), which lets a tool list every fault, but a caller who ignores the error gets a pattern with a piece missing, and one who ignores every error loops forever at a cut. The alternative is for a loop to give its first error on every later call.
-- Should the format have a checksum, or at least refuse tag 0? SPEC.md asks only for cuts and overruns to be errors, so it has neither, and other damage can drop a piece of a garment with no error. In an 84-byte garment, 66 of the 672 changes of one bit do that. So does a stretch of zeros, as a crash can leave in a file, if it happens to line up as empty items. Refusing tag 0 would catch those zeros, and a checksum nearly everything, but either one changes the format.
+- Which refusal is right for a shaping after the cast-off that takes away stitches? It could be read as leaving its row with fewer than none, which is earlier in the list of faults. But the cast-off ends the panel, so it's refused as an instruction that would never be knitted. The row is the same either way.
 
 ## Rules that must always hold
 1. What I wrote reads back with the same tags, values and nesting.
@@ -13,6 +11,9 @@
 5. An item that I don't know is skipped whole, and doesn't change how the rest is read.
 6. Reading copies nothing and allocates nothing, and a few million items take seconds at most.
 7. If I go on after an error in a loop over garments, panels or instructions, I lose only the item, garment or panel at fault, or else I get the same error on every later call. README.md says which, for each kind of error.
+8. I get every row of a panel or none. Once it's accepted no row can fail, and none reaches off the bed.
+9. Each row is exactly what the instructions say, however the kinds are mixed and whatever unfamiliar items lie among them.
+10. Getting rows allocates nothing, and its time grows with items plus rows, never their product.
 
 ## Other rules
 - After `finish` is refused for an open item, the caller can close it and finish. Any other refusal is final for that writer, and names the first thing that went wrong.
@@ -22,4 +23,10 @@
 - If several items are damaged, `validate` may not name the earliest. It checks all of a parent's items before it enters any of them.
 - An item with one of the knitting tags is refused, and not skipped, if it's in the wrong place, is a second name, or is a leaf where a group belongs or the reverse.
 - A chart needs one or more whole rows, and one with an unknown stitch is refused.
-- Names and notes may be empty, as may a garment or a panel. Instructions keep the order that they were written in, and nothing checks that their rows are in order or that they can be knitted.
+- Names and notes may be empty, as may a garment or a panel. Instructions keep the order that they were written in, and a panel that can't be knitted is written and read like any other. It's only refused when its rows are asked for.
+- The owner has settled that a cut between top-level items is no error, that the loops over garments, panels and instructions go on after a refusal, and that there's no checksum and tag 0 is allowed.
+- A bed has N needles on each side, from 1 to 32,767, and they're numbered from -N to N-1.
+- The shapings on a row are added together, and take effect before it's knitted. If the gains so far total L and R, the row is on needles -L to R-1. The first row after row 0 with exactly no stitches is the cast-off, which ends the panel and isn't knitted.
+- A yarn or a chart holds from its row until the next of its kind, and rows before any chart are plain knit. A chart starts with its first row, has its first column on needle 0, and repeats up and both ways across.
+- A panel's rows are refused for the first error in reading its instructions. Next comes the first written instruction that's on a lower row than the previous of its kind, or is a row's second chart or yarn change. Then comes the fault on the lowest row, and last a missing cast-off.
+- On one row, the faults come in this order: nothing cast on, no yarn on row 0, fewer than no stitches, off the bed, no needle shared with the row before, and an instruction that would never be knitted.
