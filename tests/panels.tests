@@ -1,0 +1,41 @@
+// Short ways to write a panel in a test.
+import knitpack { Writer }
+import knitpack/garment { Chart, Instruction, Kind, Panel, PanelView, Shaping, YarnChange }
+
+pub fn shape(row: u16, left: i16, right: i16, note: Str = "") -> Instruction {
+  :shaping(Shaping { row, left, right, note })
+}
+
+pub fn yarn(row: u16, carrier: u8 = 1, name: Str = "red") -> Instruction {
+  :yarn_change(YarnChange { row, carrier, yarn: name })
+}
+
+pub fn chart(row: u16, width: u16 = 1, symbols: Str = "-") -> Instruction {
+  :chart(Chart(row, width, symbols))
+}
+
+// Writes a garment with one panel, and calls `insert` after each instruction with its index.
+pub fn written_with(instructions: [Instruction], insert: fn(edit Writer, Int)) -> List<u8> {
+  var writer = Writer()
+  for kind in [Kind.garment, Kind.panel] {
+    writer.open_group(kind.tag)
+    writer.put(Kind.name.tag, "swatch")
+  }
+
+  for index, instruction in instructions {
+    garment.write_instruction(edit writer, instruction)
+    insert(edit writer, index)
+  }
+
+  writer.close()
+  writer.close()
+  writer.finish()
+}
+
+pub fn written(instructions: [Instruction]) -> List<u8> {
+  written_with(instructions, (edit _, _) => {})
+}
+
+pub fn first_panel(bytes: [u8]) -> PanelView {
+  garment.read(bytes).first()?.panels().first() else panic("the panel is missing")
+}
