@@ -2,13 +2,39 @@
 
 pub module
 
-import ./garment { Instruction, Instructions, Kind, PatternError }
+import ./garment { Instruction, Instructions, Kind, PanelView, PatternError, Shaping }
 import ./knitpack { ReadError }
+
+part track
 
 must not panic
 
-// Each case has the row at fault.
-pub type KnitError = out_of_order(Size) | second_chart(Size) | second_yarn_change(Size)
+const row_limit = 0x1_0000  // An instruction's row is a u16.
+
+// A bed with N needles on each side of its center has the needles -N to N-1, from left to right.
+pub type NeedlesPerSide = Int where 1 <= it <= 32_767
+
+// A panel that can be knitted from its first row to its last. The cast-off isn't one of its rows.
+pub type Plan {
+  pub readonly row_count: Size,
+  pub readonly stitch_count: Size,
+  pub readonly leftmost_needle: Int,
+  pub readonly rightmost_needle: Int,
+  casting_off: Shapings,
+}
+
+// Each case but the last has the row at fault.
+pub type KnitError =
+  | out_of_order(Size)
+  | second_chart(Size)
+  | second_yarn_change(Size)
+  | nothing_cast_on(Size)
+  | no_yarn(Size)
+  | negative_width(Size)
+  | off_the_bed(Size)
+  | no_shared_needle(Size)
+  | never_knitted(Size)
+  | never_cast_off
 
 KnitError is Shown {
   fn text(self) -> Text {
@@ -16,9 +42,78 @@ KnitError is Shown {
       :out_of_order(row) => "an instruction for row {row} follows one of its kind for a later row"
       :second_chart(row) => "row {row} has a second chart"
       :second_yarn_change(row) => "row {row} has a second yarn change"
+      :nothing_cast_on(row) => "nothing is cast on in row {row}"
+      :no_yarn(row) => "row {row} has no yarn"
+      :negative_width(row) => "row {row} has fewer than no stitches"
+      :off_the_bed(row) => "row {row} reaches off the bed"
+      :no_shared_needle(row) => "row {row} shares no needle with the row before"
+      :never_knitted(row) => "an instruction on row {row} would never be knitted"
+      :never_cast_off => "the panel is never cast off"
     }
   }
 }
+
+// The needles from `start` up to but not including `end`. Until a row has been checked, its
+// shapings may add up to far more than any bed holds.
+data Span { start: i128 = 0, end: i128 = 0 }
+
+// Checks the whole panel against the bed, so that none of its rows can fail later.
+pub fn plan(panel: PanelView, needles_per_side: NeedlesPerSide) -> Plan
+    fails ReadError | PatternError | KnitError {
+  claim never allocates
+
+  instructions = panel.instructions()
+  check_order(instructions)
+
+  has_yarn = Track(instructions, :yarn_change).is_at(0)
+  var shapings = Track(instructions, :shaping), span = Span {}
+  var stitch_count: Size = 0, leftmost_needle = Int.max_value(), rightmost_needle = Int.min_value()
+  for row in 0..row_limit {
+    (before, casting_off) = (span, Shapings { track: shapings, row })
+    span.shape(edit shapings, row)
+
+    if row == 0 and span.end <= span.start { fail KnitError.nothing_cast_on(row) }
+    if row == 0 and not has_yarn { fail KnitError.no_yarn(row) }
+    if span.end < span.start { fail KnitError.negative_width(row) }
+    if span.end == span.start {
+      check_all_knitted(instructions, row)
+      return Plan { row_count: row, stitch_count, leftmost_needle, rightmost_needle, casting_off }
+    }
+
+    if not span.is_on_bed(needles_per_side) { fail KnitError.off_the_bed(row) }
+    if row > 0 and not span.overlaps(before) { fail KnitError.no_shared_needle(row) }
+
+    // With no shapings left, every later row would be like this one.
+    if shapings.upcoming is none { break }
+
+    stitch_count += Size(span.end - span.start)
+    leftmost_needle = min(leftmost_needle, Int(span.start))
+    rightmost_needle = max(rightmost_needle, Int(span.end - 1))
+  }
+
+  fail KnitError.never_cast_off
+}
+
+// Returns the shapings of the row that ends the panel, to loop over.
+pub fn Plan.cast_off(self) -> Shapings {
+  claim never allocates
+
+  @casting_off
+}
+
+// Moves the edges by the row's shapings, and moves the track past them.
+fn Span.shape(edit self, edit shapings: Track, row: Size) {
+  while shapings.next_on(row) is some(:shaping(shaping)) {
+    @start -= shaping.left
+    @end += shaping.right
+  }
+}
+
+fn Span.is_on_bed(self, needles_per_side: NeedlesPerSide) -> Bool {
+  -needles_per_side <= @start and @end <= needles_per_side
+}
+
+fn Span.overlaps(self, other: Span) -> Bool { @start < other.end and other.start < @end }
 
 // Fails unless every instruction can be read, and each kind is in row order.
 fn check_order(instructions: Instructions) fails ReadError | PatternError | KnitError {
@@ -52,10 +147,15 @@ fn order_fault(instruction: Instruction, previous: Int) -> KnitError? {
   }
 }
 
-fn row_of(instruction: Instruction) -> u16 {
-  match instruction {
-    :chart(chart) => chart.first_row
-    :yarn_change(change) => change.row
-    :shaping(shaping) => shaping.row
+// Fails with the lowest row that has an instruction which the cast-off leaves unknitted.
+fn check_all_knitted(instructions: Instructions, cast_off: Size) fails KnitError {
+  var rest = instructions, lowest: Size? = none
+  while next_checked(edit rest) is some(instruction) {
+    row = row_of(instruction)
+    if row > cast_off or (row == cast_off and instruction is not :shaping(_)) {
+      lowest = min(row, lowest else row)
+    }
   }
+
+  if lowest is some(row) { fail :never_knitted(row) }
 }

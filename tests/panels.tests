@@ -14,6 +14,17 @@ pub fn chart(row: u16, width: u16 = 1, symbols: Str = "-") -> Instruction {
   :chart(Chart(row, width, symbols))
 }
 
+pub fn slanted_swatch() -> List<Instruction> {
+  [
+    yarn(0),
+    shape(0, 2, 3, "cast on"),
+    chart(1, 3, "o/.--v"),
+    shape(3, -1, 1, "slant"),
+    yarn(3, 2, "blue"),
+    shape(5, -1, -4, "cast off"),
+  ]
+}
+
 // Writes a garment with one panel, and calls `insert` after each instruction with its index.
 pub fn written_with(instructions: [Instruction], insert: fn(edit Writer, Int)) -> List<u8> {
   var writer = Writer()
