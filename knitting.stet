@@ -2,10 +2,12 @@
 
 pub module
 
-import ./garment { Instruction, Instructions, Kind, PanelView, PatternError, Shaping }
+import ./garment {
+  Chart, Instruction, Instructions, Kind, PanelView, PatternError, Shaping, Stitch,
+}
 import ./knitpack { ReadError }
 
-part track
+part rows, track
 
 must not panic
 
@@ -21,6 +23,7 @@ pub type Plan {
   pub readonly leftmost_needle: Int,
   pub readonly rightmost_needle: Int,
   casting_off: Shapings,
+  instructions: Instructions,
 }
 
 // Each case but the last has the row at fault.
@@ -77,7 +80,14 @@ pub fn plan(panel: PanelView, needles_per_side: NeedlesPerSide) -> Plan
     if span.end < span.start { fail KnitError.negative_width(row) }
     if span.end == span.start {
       check_all_knitted(instructions, row)
-      return Plan { row_count: row, stitch_count, leftmost_needle, rightmost_needle, casting_off }
+      return Plan {
+        row_count: row,
+        stitch_count,
+        leftmost_needle,
+        rightmost_needle,
+        casting_off,
+        instructions,
+      }
     }
 
     if not span.is_on_bed(needles_per_side) { fail KnitError.off_the_bed(row) }

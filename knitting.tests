@@ -117,6 +117,113 @@ test "an error in reading comes before an earlier fault in the order" {
   expect plan(first_panel(bytes), 100) fails PatternError.misplaced(60)
 }
 
+// Gives a line for each row, with the columns of `slanted_rows`.
+fn describe(panel: PanelView) -> List<Text> {
+  plan(panel, 100).rows().map(row => {
+    var stitches = ""
+    for needle in row.first_needle..=row.last_needle {
+      stitches.push_char(Char(row.stitch(needle)?.symbol else '?'))
+    }
+
+    notes = row.shapings().map(shaping => shaping.note)
+    needles = "{row.first_needle} to {row.last_needle}"
+    "{row.number} | {needles} | {row.carrier}, {row.yarn} | {stitches} | {notes.join(", ")}"
+  })
+}
+
+fn rows_of(instructions: [Instruction]) -> List<Text> {
+  bytes = written(instructions)
+  describe(first_panel(bytes))
+}
+
+const slanted_rows: List<Text> = [
+  "0 | -2 to 2 | 1, red | ..... | cast on",
+  "1 | -2 to 2 | 1, red | /.o/. | ",
+  "2 | -2 to 2 | 1, red | -v--v | ",
+  "3 | -1 to 3 | 2, blue | .o/.o | slant",
+  "4 | -1 to 3 | 2, blue | v--v- | ",
+]
+
+expect rows_of(slanted_swatch()) == slanted_rows
+
+test "a row has no stitch on a needle outside it" {
+  bytes = written(slanted_swatch())
+  row = try plan(first_panel(bytes), 100).rows().get(3)
+  for needle in [-2, 4, Int.min_value(), Int.max_value()] { expect row.stitch(needle) is none }
+}
+
+test "the rows are the same however the kinds are mixed, and with unfamiliar items among them" {
+  swatch = slanted_swatch()
+  bytes = written_with([1, 3, 5, 2, 0, 4].map(index => swatch[index]), (edit writer, _) => {
+    writer.open_group(100)
+    garment.write_instruction(edit writer, shape(1, 9, 9, "decoy"))
+    writer.close()
+  })
+
+  found = plan(first_panel(bytes), 100)
+  expect (found.row_count, found.stitch_count, found.leftmost_needle, found.rightmost_needle)
+    == (5, 25, -2, 3)
+  expect found.cast_off().map(shaping => shaping.note) == ["cast off"]
+  expect describe(first_panel(bytes)) == slanted_rows
+  expect measure([3, 1, 5, 2, 0, 4].map(index => swatch[index])) fails KnitError.out_of_order(0)
+}
+
+test "a row gives its shapings in the order that they were written" {
+  expect rows_of(cast_on_and([shape(1, -2, -2, "a"), shape(1, 1, 1, "b"), shape(2, -1, -1)]))
+    == ["0 | -2 to 1 | 1, red | .... | ", "1 | -1 to 0 | 1, red | .. | a, b"]
+}
+
+test "a chart starts from its first row and repeats up, until the next one" {
+  expect rows_of(cast_on_and([chart(0, 1, "-v"), chart(3, 2, "o/.-"), shape(4, -2, -2)])) == [
+    "0 | -2 to 1 | 1, red | ---- | ",
+    "1 | -2 to 1 | 1, red | vvvv | ",
+    "2 | -2 to 1 | 1, red | ---- | ",
+    "3 | -2 to 1 | 1, red | o/o/ | ",
+  ]
+}
+
+test "the rows stay ended, and can be asked for again" {
+  bytes = written([yarn(0), shape(0, 3, 3), shape(1, -3, -3)])
+  found = plan(first_panel(bytes), 3)
+  for _ in 0..2 {
+    var rows = found.rows()
+    row = try rows.next()
+    expect (row.number, row.first_needle, row.last_needle) == (0, -3, 2)
+    expect rows.next() is none and rows.next() is none
+  }
+}
+
+test "damage comes first, and doesn't stop the next panel's rows" {
+  bed: NeedlesPerSide = each(100, 3)
+  var writer = knitpack.Writer()
+  writer.open_group(Kind.garment.tag)
+  writer.put(Kind.name.tag, "pair")
+  for is_damaged in [true, false] {
+    writer.open_group(Kind.panel.tag)
+    writer.put(Kind.name.tag, "swatch")
+    for instruction in slanted_swatch() { garment.write_instruction(edit writer, instruction) }
+    if is_damaged { writer.put(Kind.shaping.tag, [0, 0, 0]) }
+    writer.close()
+  }
+
+  writer.close()
+  bytes = writer.finish()
+
+  panels = (try garment.read(bytes).first()).panels().list()
+  expect panels[0].instructions().list() fails PatternError.malformed(131)
+  expect plan(panels[0], bed) fails PatternError.malformed(131)
+  expect describe(panels[1]) == slanted_rows
+}
+
+test "an instruction that's cut off gives the reader's error" {
+  bytes: List<u8> = [
+    1, 0x80, 19, 0, 0, 0, 3, 0, 0, 0, 0, 0,
+    2, 0x80, 7, 0, 0, 0, 3, 0, 0, 0, 0, 0, 6,
+  ]
+
+  expect plan(first_panel(bytes), 100) fails ReadError.cut_off(24)
+}
+
 test "each error's message says what went wrong, and where" {
   expect "{KnitError.out_of_order(7)}"
     == "an instruction for row 7 follows one of its kind for a later row"

@@ -1,0 +1,84 @@
+// Gives the rows of a panel that `plan` has accepted. Nothing here can fail.
+
+part of knitting
+
+// One pass of the carriage. It has a stitch on each needle from the first to the last.
+pub type Row {
+  pub readonly number: Size,
+  pub readonly first_needle: Int,
+  pub readonly last_needle: Int,
+  pub readonly carrier: u8,
+  pub readonly yarn: Str,
+  chart: Chart?,
+  shaped_by: Shapings,
+}
+
+pub type Rows {
+  number: Size = 0,  // This is the next row's.
+  count: Size,
+
+  // These are as the row before left them.
+  span: Span = Span {},
+  carrier: u8 = 0,
+  yarn: Str = "",
+  chart: Chart? = none,
+
+  shapings: Track,
+  yarn_changes: Track,
+  charts: Track,
+}
+
+// Returns the rows from row 0 on, to loop over.
+pub fn Plan.rows(self) -> Rows {
+  claim never allocates
+
+  Rows {
+    count: @row_count,
+    shapings: Track(@instructions, :shaping),
+    yarn_changes: Track(@instructions, :yarn_change),
+    charts: Track(@instructions, :chart),
+  }
+}
+
+pub Rows is Iterator {
+  fn next(edit self) -> Row? {
+    claim never allocates
+
+    number = @number
+    if number >= @count { return none }
+
+    shaped_by = Shapings { track: @shapings, row: number }
+    @span.shape(edit @shapings, number)
+    if @charts.next_on(number) is some(:chart(chart)) { @chart = chart }
+    if @yarn_changes.next_on(number) is some(:yarn_change(change)) {
+      (@carrier, @yarn) = (change.carrier, change.yarn)
+    }
+
+    @number += 1
+    Row {
+      number,
+      first_needle: Int(@span.start),
+      last_needle: Int(@span.end - 1),
+      carrier: @carrier,
+      yarn: @yarn,
+      chart: @chart,
+      shaped_by,
+    }
+  }
+}
+
+// Returns the shapings that took effect just before this row, to loop over.
+pub fn Row.shapings(self) -> Shapings {
+  claim never allocates
+
+  @shaped_by
+}
+
+// Returns none for a needle that's outside the row.
+pub inline fn Row.stitch(self, needle: Int) -> Stitch? {
+  claim never allocates
+
+  if not (@first_needle <= needle <= @last_needle) { return none }
+  chart = @chart else return :knit
+  chart.stitch((@number - chart.first_row) % chart.height(), needle.floor_mod(chart.width))
+}
