@@ -1,0 +1,114 @@
+// Gets the rows of the longest and the widest panels, and prints how long that took.
+import knitpack { Writer }
+import knitpack/garment {
+  Chart, ChartError, Instruction, Kind, PanelView, Shaping, Stitch, YarnChange,
+}
+import knitpack/knitting { NeedlesPerSide }
+
+const row_count = 65_535
+const unfamiliar_items = 3_000_000
+
+// The panel is as wide as the bed, and `fill` writes what's between its cast-on and its cast-off.
+fn write_panel(
+  needles_per_side: NeedlesPerSide,
+  fill: fn(edit Writer) fails ChartError,
+) -> List<u8> {
+  var writer = Writer()
+  for kind in [Kind.garment, Kind.panel] {
+    writer.open_group(kind.tag)
+    writer.put(Kind.name.tag, "blanket")
+  }
+
+  garment.write_instruction(edit writer, shape(0, needles_per_side))
+  fill(edit writer)
+  garment.write_instruction(edit writer, shape(row_count, -needles_per_side))
+  writer.close()
+  writer.close()
+  writer.finish()
+}
+
+fn shape(row: Int, gain: Int) -> Instruction {
+  :shaping(Shaping { row: u16(row), left: i16(gain), right: i16(gain), note: "" })
+}
+
+fn red(row: Int) -> Instruction {
+  :yarn_change(YarnChange { row: u16(row), carrier: 1, yarn: "red" })
+}
+
+fn rib(row: Int) -> Instruction { :chart(Chart(u16(row), 2, ".-")) }
+
+// Writes one row's share of the unfamiliar items.
+fn pad(edit writer: Writer, row: Int) {
+  for _ in unfamiliar_items * row / row_count..unfamiliar_items * (row + 1) / row_count {
+    writer.put(1000, [])
+  }
+}
+
+data Totals { rows: Int = 0, stitches: Int = 0, shapings: Int = 0, purls: Int = 0 }
+
+// Looks up the stitches on the needles -100 to 99.
+fn add_up(panel: PanelView, needles_per_side: NeedlesPerSide) -> Totals {
+  plan = knitting.plan(panel, needles_per_side)
+  var totals = Totals { shapings: plan.cast_off().count() }
+  for row in plan.rows() {
+    totals.rows += 1
+    totals.stitches += row.last_needle - row.first_needle + 1
+    totals.shapings += row.shapings().count()
+    for needle in -100..100 {
+      if row.stitch(needle) == Stitch.purl { totals.purls += 1 }
+    }
+  }
+
+  if (plan.row_count, plan.stitch_count) != (totals.rows, totals.stitches) {
+    panic("the plan's totals should be those of its rows")
+  }
+
+  totals
+}
+
+fn time_rows(
+  name: Str,
+  needles_per_side: NeedlesPerSide,
+  expected: Totals,
+  fill: fn(edit Writer) fails ChartError,
+) {
+  bytes = write_panel(needles_per_side, fill)
+  panel = garment.read(bytes).first()?.panels().first() else panic("the panel is missing")
+
+  start = Clock.monotonic()
+  totals = add_up(panel, needles_per_side)
+  elapsed = Clock.monotonic() - start
+  Console.print("{name}: {elapsed}")
+  if totals != expected { panic("the totals are {totals}, and should be {expected}") }
+  if elapsed > 5s { panic("a panel's rows should take seconds at most") }
+}
+
+fn main() {
+  ribbed = Totals { rows: row_count, stitches: 13_107_000, shapings: 2, purls: 6_553_500 }
+  time_rows("the longest panel", 100, ribbed, (edit writer) => {
+    for row in 0..row_count {
+      garment.write_instruction(edit writer, red(row))
+      garment.write_instruction(edit writer, rib(row))
+      pad(edit writer, row)
+    }
+  })
+
+  // A reader that searched again for each row would pass the other kinds every time.
+  time_rows(
+    "one kind after another",
+    100,
+    Totals { ..ribbed, shapings: 2 + row_count },
+    (edit writer) => {
+      for row in 0..row_count { garment.write_instruction(edit writer, rib(row)) }
+      for row in 0..row_count { pad(edit writer, row) }
+      for row in 0..row_count { garment.write_instruction(edit writer, red(row)) }
+      for row in 0..row_count { garment.write_instruction(edit writer, shape(row, 0)) }
+    },
+  )
+
+  plain = Totals { rows: row_count, stitches: 4_294_770_690, shapings: 2 }
+  time_rows("the widest panel, with no chart to find", 32_767, plain, (edit writer) => {
+    garment.write_instruction(edit writer, red(0))
+    for row in 0..row_count { pad(edit writer, row) }
+  })
+}
