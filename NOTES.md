@@ -25,8 +25,3 @@
 - A chart needs one or more whole rows, and one with an unknown stitch is refused.
 - Names and notes may be empty, as may a garment or a panel. Instructions keep the order that they were written in, and a panel that can't be knitted is written and read like any other. It's only refused when its rows are asked for.
 - The owner has settled that a cut between top-level items is no error, that the loops over garments, panels and instructions go on after a refusal, and that there's no checksum and tag 0 is allowed.
-- A bed has N needles on each side, from 1 to 32,767, and they're numbered from -N to N-1.
-- The shapings on a row are added together, and take effect before it's knitted. If the gains so far total L and R, the row is on needles -L to R-1. The first row after row 0 with exactly no stitches is the cast-off, which ends the panel and isn't knitted.
-- A yarn or a chart holds from its row until the next of its kind, and rows before any chart are plain knit. A chart starts with its first row, has its first column on needle 0, and repeats up and both ways across.
-- A panel's rows are refused for the first error in reading its instructions. Next comes the first written instruction that's on a lower row than the previous of its kind, or is a row's second chart or yarn change. Then comes the fault on the lowest row, and last a missing cast-off.
-- On one row, the faults come in this order: nothing cast on, no yarn on row 0, fewer than no stitches, off the bed, no needle shared with the row before, and an instruction that would never be knitted.

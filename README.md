@@ -3,10 +3,11 @@ A nested tag-length-value format for an invented knitting machine, as a Stet pac
 
 Add it to your project with `stet add PATH/TO/THIS/FOLDER knit/knitpack`. demo/main.stet is a whole program to start from, and `stet build demo/main.stet -o tmp/demo && tmp/demo` runs it.
 
-## Garments
+## Knitting a panel
 ```stet
 import knit/knitpack { Writer }
 import knit/knitpack/garment { Chart, Panel, Shaping, YarnChange }
+import knit/knitpack/knitting
 
 fn main() {
   var writer = Writer()
@@ -15,8 +16,10 @@ fn main() {
       name: "body",
       instructions: [
         :yarn_change(YarnChange { row: 0, carrier: 1, yarn: "red wool" }),
+        :shaping(Shaping { row: 0, left: 4, right: 4, note: "cast on" }),
         :chart(Chart(0, 2, ".--.")),  // From row 0 and two stitches wide, so it's two rows high.
-        :shaping(Shaping { row: 300, left: -2, right: -2, note: "taper" }),
+        :shaping(Shaping { row: 4, left: -2, right: -2, note: "taper" }),
+        :shaping(Shaping { row: 6, left: -2, right: -2, note: "cast off" }),
       ],
     },
   ])
@@ -25,18 +28,67 @@ fn main() {
 
   for scarf in garment.read(bytes) {
     for panel in scarf.panels() {
-      for instruction in panel.instructions() {
-        match instruction {
-          :yarn_change(change) => Console.print("{panel.name}: use {change.yarn}")
-          :chart(chart) => Console.print("{panel.name}: {chart.width} by {chart.height()} chart")
-          :shaping(shaping) => Console.print("{panel.name}: {shaping.note} at row {shaping.row}")
+      // The bed has 100 needles on each side. If this succeeds, no row can fail.
+      plan = knitting.plan(panel, 100)
+      Console.print("{panel.name}: {plan.row_count} rows, {plan.stitch_count} stitches")
+      for row in plan.rows() {
+        for shaping in row.shapings() { Console.print(shaping.note) }
+
+        var stitches = ""
+        for needle in row.first_needle..=row.last_needle {
+          if row.stitch(needle) is some(stitch) { stitches.push_char(Char(stitch.symbol)) }
         }
+
+        Console.print("row {row.number} in {row.yarn}, from needle {row.first_needle}: {stitches}")
       }
+
+      for shaping in plan.cast_off() { Console.print(shaping.note) }
     }
   }
 }
 ```
-A loop fails when it reaches a bad item, and the error has that item's offset in the buffer. If you mustn't act on part of a bad pattern, loop over all of it once first, which is cheap.
+
+| Call | What it does |
+|-|-|
+| `knitting.plan(panel, needles_per_side)` | Checks the whole panel, and refuses it or returns its plan. With N needles on each side, from 1 to 32,767, the needles are -N to N-1, from left to right. |
+| `plan.row_count`, `.stitch_count`, `.leftmost_needle`, `.rightmost_needle` | Describe the knitted rows. |
+| `plan.cast_off()` | Returns the cast-off's shapings, to loop over. |
+| `plan.rows()` | Returns the rows from row 0, to loop over. |
+| `row.number`, `.first_needle`, `.last_needle`, `.carrier`, `.yarn` | Describe a row. |
+| `row.shapings()` | Returns the row's shapings in written order, to loop over. Each such loop reads their part of the panel again, so do it once for a row, and not for each needle. |
+| `row.stitch(needle)` | Returns the stitch on a needle, or none outside the row. |
+
+- **Shaping.** A panel starts with no stitches. The shapings on a row are added together, and take effect before it's knitted. If the left gains so far total L and the right gains R, the row is on needles -L to R-1. So row 0 casts on. The first later row with exactly no stitches is the cast-off, which ends the panel and isn't knitted.
+- **Yarn and charts.** Each holds from its row until the next of its kind, and rows before any chart are plain knit. A chart's first row is knitted first, and its first column is on needle 0. It repeats up and both ways across, so shaping never shifts the pattern. Its stitches never change the width.
+- **Order.** The three kinds may be mixed in any way, but each kind must be in row order.
+
+### Why a panel is refused
+First comes the first `ReadError` or `PatternError` that the loop over its instructions would give. The rest are cases of `KnitError`, and each but the last has its row.
+
+| Then | Case | Cause |
+|-|-|-|
+| The first written instruction that's out of place | `out_of_order` | It's on a lower row than the previous of its kind. |
+| | `second_chart`, `second_yarn_change` | Its row already has one. |
+| The fault on the lowest row, and on one row the first of these | `nothing_cast_on` | Row 0 has no stitches, or fewer. |
+| | `no_yarn` | Row 0 has no yarn. |
+| | `negative_width` | A row has fewer than no stitches. |
+| | `off_the_bed` | A knitted row reaches off the bed. |
+| | `no_shared_needle` | A knitted row shares no needle with the row before, so the fabric would drop. |
+| | `never_knitted` | A chart or yarn change is on the cast-off row, or any instruction is after it. |
+| Last | `never_cast_off` | There's no cast-off. |
+
+## Reading instructions
+Any panel can be written and read, whether or not it can be knitted.
+```stet
+for instruction in panel.instructions() {
+  match instruction {
+    :yarn_change(change) => Console.print("{panel.name}: use {change.yarn}")
+    :chart(chart) => Console.print("{panel.name}: {chart.width} by {chart.height()} chart")
+    :shaping(shaping) => Console.print("{panel.name}: {shaping.note} at row {shaping.row}")
+  }
+}
+```
+A loop over garments, panels or instructions fails when it reaches a bad item, and the error has that item's offset in the buffer. If you mustn't act on part of a bad pattern, loop over all of it once first, which is cheap.
 
 ### Going on after an error
 You can call `next()` again after it fails. What that gives depends on the error.
