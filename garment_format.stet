@@ -142,3 +142,60 @@ internal spec fn is_named_group_at(here: [u8], offset: Size, name: Str, contents
     and contents.rest == after_first(inside)
     and contents.offset + contents.rest.size == offset + header_size + stated_length(here)
 }
+
+// The last few are about all that a loop over instructions has left to give.
+
+// The instructions that come before the parent's end, or before the first error.
+internal spec fn Instructions.remaining(self) -> [Instruction] { instructions_in(@cursor.rest) }
+
+// Fails with the first error that the loop would give.
+internal spec fn Instructions.reaches_end(self) -> Bool fails ReadError | PatternError {
+  reads_to_end(@cursor.rest, @cursor.offset + @cursor.rest.size)
+}
+
+internal spec fn Instructions.is_readable(self) -> Bool { @reaches_end() succeeds }
+
+// `end` is where the bytes end in the whole buffer.
+spec fn reads_to_end(bytes: [u8], end: Size) -> Bool fails ReadError | PatternError {
+  require bytes.size <= end
+  decreases bytes.size
+
+  here = skip_unfamiliar(bytes)
+  if not finds_instruction(here, end - here.size) { return true }
+  reads_to_end(after_first(here), end)
+}
+
+spec fn instructions_in(bytes: [u8]) -> [Instruction] {
+  decreases bytes.size
+  claim result.size * header_size <= bytes.size
+
+  here = skip_unfamiliar(bytes)
+  if not starts_with_item(here) or states_group(here) { return [] }
+  if not has_fields(stated_tag(here), first_value(here)) { return [] }
+  [instruction_from(stated_tag(here), first_value(here))] + instructions_in(after_first(here))
+}
+
+spec fn instruction_from(tag: Int, value: [u8]) -> Instruction {
+  opaque
+
+  require has_fields(tag, value), value.size <= max_length
+  claim instruction_tag(result) == tag and instruction_value(result) == value
+
+  row = u16(number_at(value, 0))
+  match tag {
+    4 => :chart(Chart { first_row: row, width: u16(number_at(value, 2)), symbols: value[4..] })
+    5 => :yarn_change(YarnChange { row, carrier: value[2], yarn: value[3..].utf8() else never })
+    else => :shaping(Shaping {
+      row,
+      left: i16.wrap(number_at(value, 2)),
+      right: i16.wrap(number_at(value, 4)),
+      note: value[6..].utf8() else never,
+    })
+  }
+}
+
+spec fn number_at(value: [u8], at: Size) -> Int {
+  require at + 2 <= value.size
+
+  Int(value[at]) + 256 * Int(value[at + 1])
+}

@@ -4,6 +4,7 @@ pub module
 
 import ./garment {
   Chart, Instruction, Instructions, Kind, PanelView, PatternError, Shaping, Stitch,
+  next_takes_the_first,
 }
 import ./knitpack { ReadError }
 
@@ -25,6 +26,7 @@ pub type Plan {
   casting_off: Shapings,
   instructions: Instructions,
 }
+  claim @instructions.is_readable()
 
 // Each case but the last has the row at fault.
 pub type KnitError =
@@ -127,11 +129,15 @@ fn Span.overlaps(self, other: Span) -> Bool { @start < other.end and other.start
 
 // Fails unless every instruction can be read, and each kind is in row order.
 fn check_order(instructions: Instructions) fails ReadError | PatternError | KnitError {
+  claim if succeeds { instructions.is_readable() }
+
   var chart_row = -1, yarn_row = -1, shaping_row = -1
 
   // A fault is kept until the end, since an error in reading comes first wherever it is.
   var fault: KnitError? = none
   for instruction in copy instructions {
+    invariant _rest.is_readable() == instructions.is_readable()
+
     row = row_of(instruction)
     previous = match instruction {
       :chart(_) => replace(edit chart_row, row)
@@ -159,6 +165,8 @@ fn order_fault(instruction: Instruction, previous: Int) -> KnitError? {
 
 // Fails with the lowest row that has an instruction which the cast-off leaves unknitted.
 fn check_all_knitted(instructions: Instructions, cast_off: Size) fails KnitError {
+  proved require instructions.is_readable()
+
   var rest = instructions, lowest: Size? = none
   while next_checked(edit rest) is some(instruction) {
     row = row_of(instruction)

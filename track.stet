@@ -5,11 +5,14 @@ part of knitting
 
 // `upcoming` is read ahead, so that a row with nothing of this kind costs no search.
 type Track { kind: Kind, upcoming: Instruction?, rest: Instructions }
+  claim @rest.is_readable()
 
 // One row's shapings, in the order that they were written.
 pub type Shapings { track: Track, row: Size }
 
 fn Track.new(instructions: Instructions, kind: Kind) -> Track {
+  proved require instructions.is_readable()
+
   var rest = instructions
   upcoming = next_of_kind(edit rest, kind)
   Track { kind, upcoming, rest }
@@ -36,6 +39,9 @@ pub Shapings is Iterator {
 }
 
 fn next_of_kind(edit rest: Instructions, kind: Kind) -> Instruction? {
+  proved require rest.is_readable()
+  claim rest.is_readable()
+
   while next_checked(edit rest) is some(instruction) {
     if kind_of(instruction) == kind { return instruction }
   }
@@ -45,7 +51,18 @@ fn next_of_kind(edit rest: Instructions, kind: Kind) -> Instruction? {
 
 // The bytes are borrowed, so they can't have changed since they were read with no error.
 fn next_checked(edit rest: Instructions) -> Instruction? {
-  rest.next() catch _ { never }
+  proved require rest.is_readable()
+  claim rest.is_readable()
+  claim if result is some(instruction) {
+    (old rest).remaining() == [instruction] + rest.remaining()
+  } else {
+    (old rest).remaining() == [] and rest.remaining() == []
+  }
+
+  spec before = rest
+  instruction = rest.next() catch _ { never }
+  proof next_takes_the_first(before, rest, instruction)
+  instruction
 }
 
 fn kind_of(instruction: Instruction) -> Kind {

@@ -56,3 +56,36 @@ internal proof fn instructions_differ(a: Instruction, b: Instruction) {
   require instruction_tag(a) == instruction_tag(b), instruction_value(a) == instruction_value(b)
   claim a == b
 }
+
+// One call of `next` gives the first of the instructions that remain, or the first error.
+internal proof fn next_takes_the_first(
+  before: Instructions,
+  after: Instructions,
+  found: Instruction?,
+) {
+  spec here = skip_unfamiliar(before.cursor.rest)
+
+  require has_stepped(before.cursor, after.cursor)
+  require finds_instruction(here, familiar_offset(before.cursor)) succeeds
+  require if found is some(instruction) {
+    is_instruction_at(here, instruction)
+  } else {
+    here.size == 0
+  }
+
+  claim if found is some(instruction) {
+    before.remaining() == [instruction] + after.remaining()
+  } else {
+    before.remaining() == [] and after.remaining() == [] and before.is_readable()
+  }
+
+  claim if before.reaches_end() fails error {
+    after.reaches_end() fails error
+  } else {
+    after.is_readable()
+  }
+
+  if found is some(instruction) {
+    instructions_differ(instruction, instruction_from(stated_tag(here), first_value(here)))
+  }
+}
