@@ -357,6 +357,11 @@ pub Instructions is Iterator {
       }
     }
 
+    // So a loop gives the instructions that remain, and then ends or gives the first error.
+    claim if succeeds { @is_after(old self, result) } by {
+      if succeeds { next_takes_the_first(old self, self, result) }
+    }
+
     claim if succeeds { result is none or @cursor.rest.size < old @cursor.rest.size }
     claim never allocates
     claim terminates

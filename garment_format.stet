@@ -155,6 +155,22 @@ internal spec fn Instructions.reaches_end(self) -> Bool fails ReadError | Patter
 
 internal spec fn Instructions.is_readable(self) -> Bool { @reaches_end() succeeds }
 
+// Whether a call that gave `found` took just the first of what remained, or else was at the end.
+spec fn Instructions.is_after(self, before: Instructions, found: Instruction?) -> Bool {
+  has_same_ending = if before.reaches_end() fails error {
+    @reaches_end() fails error
+  } else {
+    @is_readable()
+  }
+
+  has_same_ending
+    and if found is some(instruction) {
+      before.remaining() == [instruction] + @remaining()
+    } else {
+      before.remaining() == [] and @remaining() == [] and before.is_readable()
+    }
+}
+
 // `end` is where the bytes end in the whole buffer.
 spec fn reads_to_end(bytes: [u8], end: Size) -> Bool fails ReadError | PatternError {
   require bytes.size <= end

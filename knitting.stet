@@ -3,12 +3,11 @@
 pub module
 
 import ./garment {
-  Chart, Instruction, Instructions, Kind, PanelView, PatternError, Shaping, Stitch,
-  next_takes_the_first,
+  Chart, Instruction, Instructions, Kind, PanelView, PatternError, Shaping, Stitch, instruction_tag,
 }
 import ./knitpack { ReadError }
 
-part rows, track
+part rows, track, knitting_rules
 
 must not panic
 
@@ -129,15 +128,32 @@ fn Span.overlaps(self, other: Span) -> Bool { @start < other.end and other.start
 
 // Fails unless every instruction can be read, and each kind is in row order.
 fn check_order(instructions: Instructions) fails ReadError | PatternError | KnitError {
-  claim if succeeds { instructions.is_readable() }
+  spec all = instructions.remaining()
+
+  claim succeeds == (instructions.is_readable() and first_misordered(all) is none)
+  claim if fails ReadError(error) { instructions.reaches_end() fails ReadError(error) }
+  claim if fails PatternError(error) { instructions.reaches_end() fails PatternError(error) }
+  claim if fails KnitError(error) {
+    instructions.is_readable() and first_misordered(all) == error
+  }
 
   var chart_row = -1, yarn_row = -1, shaping_row = -1
 
   // A fault is kept until the end, since an error in reading comes first wherever it is.
   var fault: KnitError? = none
+  spec var done: [Instruction] = []
   for instruction in copy instructions {
-    invariant _rest.is_readable() == instructions.is_readable()
+    invariant if instructions.reaches_end() fails error {
+      _rest.reaches_end() fails error
+    } else {
+      _rest.is_readable()
+    }
 
+    invariant all == done + _rest.remaining() and fault == first_misordered(done)
+    invariant chart_row == last_row(done, :chart) and yarn_row == last_row(done, :yarn_change)
+    invariant shaping_row == last_row(done, :shaping)
+
+    spec done += [instruction]
     row = row_of(instruction)
     previous = match instruction {
       :chart(_) => replace(edit chart_row, row)

@@ -59,10 +59,7 @@ fn next_checked(edit rest: Instructions) -> Instruction? {
     (old rest).remaining() == [] and rest.remaining() == []
   }
 
-  spec before = rest
-  instruction = rest.next() catch _ { never }
-  proof next_takes_the_first(before, rest, instruction)
-  instruction
+  rest.next() catch _ { never }
 }
 
 fn kind_of(instruction: Instruction) -> Kind {

@@ -58,11 +58,7 @@ internal proof fn instructions_differ(a: Instruction, b: Instruction) {
 }
 
 // One call of `next` gives the first of the instructions that remain, or the first error.
-internal proof fn next_takes_the_first(
-  before: Instructions,
-  after: Instructions,
-  found: Instruction?,
-) {
+proof fn next_takes_the_first(before: Instructions, after: Instructions, found: Instruction?) {
   spec here = skip_unfamiliar(before.cursor.rest)
 
   require has_stepped(before.cursor, after.cursor)
@@ -73,17 +69,7 @@ internal proof fn next_takes_the_first(
     here.size == 0
   }
 
-  claim if found is some(instruction) {
-    before.remaining() == [instruction] + after.remaining()
-  } else {
-    before.remaining() == [] and after.remaining() == [] and before.is_readable()
-  }
-
-  claim if before.reaches_end() fails error {
-    after.reaches_end() fails error
-  } else {
-    after.is_readable()
-  }
+  claim after.is_after(before, found)
 
   if found is some(instruction) {
     instructions_differ(instruction, instruction_from(stated_tag(here), first_value(here)))
