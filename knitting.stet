@@ -7,7 +7,7 @@ import ./garment {
 }
 import ./knitpack { ReadError }
 
-part rows, track, knitting_rules
+part rows, track, knitting_rules, proofs/knitting
 
 must not panic
 
@@ -25,7 +25,12 @@ pub type Plan {
   casting_off: Shapings,
   instructions: Instructions,
 }
-  claim @instructions.is_readable()
+  claim @instructions.is_readable() and first_misordered(@all()) is none
+  claim -32_767 <= @leftmost_needle and @rightmost_needle < 32_767
+  claim stays_within(@all(), @row_count, @leftmost_needle, @rightmost_needle)
+  claim on_row(@all(), :yarn_change, 0).size > 0
+
+spec fn Plan.all(self) -> [Instruction] { @instructions.remaining() }
 
 // Each case but the last has the row at fault.
 pub type KnitError =
@@ -64,7 +69,35 @@ data Span { start: i128 = 0, end: i128 = 0 }
 // Checks the whole panel against the bed, so that none of its rows can fail later.
 pub fn plan(panel: PanelView, needles_per_side: NeedlesPerSide) -> Plan
     fails ReadError | PatternError | KnitError {
+  spec reader = panel.instructions()
+  spec all = reader.remaining()
+
+  claim succeeds == (reader.is_readable() and refusal(all, needles_per_side) is none)
+  claim if fails ReadError(error) { reader.reaches_end() fails ReadError(error) }
+  claim if fails PatternError(error) { reader.reaches_end() fails PatternError(error) }
+  claim if fails KnitError(error) {
+    reader.is_readable() and refusal(all, needles_per_side) == error
+  }
+
+  // The rows are this panel's, up to its cast-off.
+  claim if succeeds {
+    result.all() == all
+      and result.row_count >= 1
+      and width_of(all, result.row_count) == 0
+      and result.stitch_count == stitches_below(all, result.row_count)
+      and result.casting_off.remaining() == on_row(all, :shaping, result.row_count)
+  }
+
+  // The outermost needles are on the bed, and some row uses each.
+  claim if succeeds {
+    -needles_per_side <= result.leftmost_needle
+      and result.rightmost_needle < needles_per_side
+      and (any row in 0..result.row_count { first_needle_of(all, row) == result.leftmost_needle })
+      and (any row in 0..result.row_count { last_needle_of(all, row) == result.rightmost_needle })
+  }
+
   claim never allocates
+  claim terminates
 
   instructions = panel.instructions()
   check_order(instructions)
@@ -72,15 +105,39 @@ pub fn plan(panel: PanelView, needles_per_side: NeedlesPerSide) -> Plan
   has_yarn = Track(instructions, :yarn_change).is_at(0)
   var shapings = Track(instructions, :shaping), span = Span {}
   var stitch_count: Size = 0, leftmost_needle = Int.max_value(), rightmost_needle = Int.min_value()
+  proof nothing_is_before_row_0(all, :shaping)
+  proof nothing_is_before_row_0(all, :yarn_change)
+  proof row_comes_next(all, :yarn_change, 0)
+  prove has_yarn == (on_row(all, :yarn_change, 0).size > 0)
   for row in 0..row_limit {
+    invariant shapings.is_past(all, :shaping, row - 1) and span.is_row(all, row - 1)
+    invariant -needles_per_side <= span.start <= span.end <= needles_per_side
+    invariant lowest_fault(all, needles_per_side, row) is none and not is_cast_off_below(all, row)
+    invariant stitch_count == stitches_below(all, row) and stitch_count <= row * 65_534
+    invariant stays_within(all, row, leftmost_needle, rightmost_needle)
+    invariant -needles_per_side <= leftmost_needle and rightmost_needle < needles_per_side
+    invariant if row == 0 {
+      leftmost_needle == Int.max_value() and rightmost_needle == Int.min_value()
+    } else {
+      has_yarn
+        and span.start < span.end
+        and (any below in 0..row { first_needle_of(all, below) == leftmost_needle })
+        and (any below in 0..row { last_needle_of(all, below) == rightmost_needle })
+    }
+
+    proof row_comes_next(all, :shaping, row)
+    proof first_fault_stays(all, needles_per_side, row, row_limit)
     (before, casting_off) = (span, Shapings { track: shapings, row })
     span.shape(edit shapings, row)
+    prove shapings.is_past(all, :shaping, row) and span.is_row(all, row)
 
     if row == 0 and span.end <= span.start { fail KnitError.nothing_cast_on(row) }
     if row == 0 and not has_yarn { fail KnitError.no_yarn(row) }
     if span.end < span.start { fail KnitError.negative_width(row) }
     if span.end == span.start {
-      check_all_knitted(instructions, row)
+      unknitted = lowest_unknitted_row(instructions, row)
+      proof ends_at_cast_off(all, needles_per_side, row, unknitted)
+      if unknitted is some(later) { fail KnitError.never_knitted(later) }
       return Plan {
         row_count: row,
         stitch_count,
@@ -95,7 +152,10 @@ pub fn plan(panel: PanelView, needles_per_side: NeedlesPerSide) -> Plan
     if row > 0 and not span.overlaps(before) { fail KnitError.no_shared_needle(row) }
 
     // With no shapings left, every later row would be like this one.
-    if shapings.upcoming is none { break }
+    if shapings.upcoming is none {
+      proof ends_without_cast_off(all, needles_per_side, row, row_limit)
+      break
+    }
 
     stitch_count += Size(span.end - span.start)
     leftmost_needle = min(leftmost_needle, Int(span.start))
@@ -107,6 +167,7 @@ pub fn plan(panel: PanelView, needles_per_side: NeedlesPerSide) -> Plan
 
 // Returns the shapings of the row that ends the panel, to loop over.
 pub fn Plan.cast_off(self) -> Shapings {
+  claim identical(result, @casting_off)
   claim never allocates
 
   @casting_off
@@ -114,7 +175,23 @@ pub fn Plan.cast_off(self) -> Shapings {
 
 // Moves the edges by the row's shapings, and moves the track past them.
 fn Span.shape(edit self, edit shapings: Track, row: Size) {
+  proved require shapings.kind == :shaping
+  proved require -32_767 <= @start <= @end <= 32_767
+
+  spec before = (old shapings).remaining()
+  spec run = before[..run_length(before, row)]
+  claim @start == old @start - left_gain(run) and @end == old @end + right_gain(run)
+  claim shapings.kind == :shaping and shapings.remaining() == before[run.size..]
+
+  spec var done: [Instruction] = []
   while shapings.next_on(row) is some(:shaping(shaping)) {
+    invariant shapings.kind == :shaping and before == done + shapings.remaining()
+    invariant run.size == done.size + run_length(shapings.remaining(), row)
+    invariant @start == old @start - left_gain(done) and @end == old @end + right_gain(done)
+    invariant max(@start.abs(), @end.abs()) <= 32_768 * (done.size + 1)
+    decreases shapings.remaining().size
+
+    spec done += [Instruction.shaping(shaping)]
     @start -= shaping.left
     @end += shaping.right
   }
@@ -179,17 +256,24 @@ fn order_fault(instruction: Instruction, previous: Int) -> KnitError? {
   }
 }
 
-// Fails with the lowest row that has an instruction which the cast-off leaves unknitted.
-fn check_all_knitted(instructions: Instructions, cast_off: Size) fails KnitError {
+// Returns the lowest row that has an instruction which the cast-off leaves unknitted.
+fn lowest_unknitted_row(instructions: Instructions, cast_off: Size) -> Size? {
   proved require instructions.is_readable()
+  claim is_lowest_unknitted(instructions.remaining(), cast_off, result)
 
   var rest = instructions, lowest: Size? = none
+  spec var done: [Instruction] = []
   while next_checked(edit rest) is some(instruction) {
+    invariant rest.is_readable() and instructions.remaining() == done + rest.remaining()
+    invariant is_lowest_unknitted(done, cast_off, lowest)
+    decreases rest.remaining().size
+
+    spec done += [instruction]
     row = row_of(instruction)
     if row > cast_off or (row == cast_off and instruction is not :shaping(_)) {
       lowest = min(row, lowest else row)
     }
   }
 
-  if lowest is some(row) { fail :never_knitted(row) }
+  lowest
 }

@@ -26,17 +26,23 @@ pub type Rows {
   shapings: Track,
   yarn_changes: Track,
   charts: Track,
+  all: ProofOnly<List<Instruction>>,
 }
+  claim first_misordered(@all) is none and @number <= @count
+  claim stays_within(@all, @count, -32_767, 32_766)
+  claim @shapings.is_past(@all, :shaping, @number - 1) and @span.is_row(@all, @number - 1)
 
 // Returns the rows from row 0 on, to loop over.
 pub fn Plan.rows(self) -> Rows {
   claim never allocates
 
+  proof nothing_is_before_row_0(@all(), :shaping)
   Rows {
     count: @row_count,
     shapings: Track(@instructions, :shaping),
     yarn_changes: Track(@instructions, :yarn_change),
     charts: Track(@instructions, :chart),
+    all: proof_only(@all()),
   }
 }
 
@@ -47,6 +53,7 @@ pub Rows is Iterator {
     number = @number
     if number >= @count { return none }
 
+    proof row_comes_next(@all, :shaping, number)
     shaped_by = Shapings { track: @shapings, row: number }
     @span.shape(edit @shapings, number)
     if @charts.next_on(number) is some(:chart(chart)) { @chart = chart }

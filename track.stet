@@ -6,12 +6,31 @@ part of knitting
 // `upcoming` is read ahead, so that a row with nothing of this kind costs no search.
 type Track { kind: Kind, upcoming: Instruction?, rest: Instructions }
   claim @rest.is_readable()
+  claim if @upcoming is some(instruction) {
+    instruction_tag(instruction) == @kind.tag
+  } else {
+    @rest.remaining() == []
+  }
 
 // One row's shapings, in the order that they were written.
 pub type Shapings { track: Track, row: Size }
+  claim @track.kind == :shaping
+
+spec fn Track.remaining(self) -> [Instruction] {
+  if @upcoming is some(instruction) {
+    [instruction] + of_kind(@rest.remaining(), @kind)
+  } else {
+    []
+  }
+}
+
+spec fn Shapings.remaining(self) -> [Instruction] {
+  @track.remaining()[..run_length(@track.remaining(), @row)]
+}
 
 fn Track.new(instructions: Instructions, kind: Kind) -> Track {
   proved require instructions.is_readable()
+  claim result.kind == kind and result.remaining() == of_kind(instructions.remaining(), kind)
 
   var rest = instructions
   upcoming = next_of_kind(edit rest, kind)
@@ -24,6 +43,17 @@ fn Track.is_at(self, row: Size) -> Bool {
 
 // Returns the upcoming instruction and moves past it, if it's on this row.
 fn Track.next_on(edit self, row: Size) -> Instruction? {
+  spec before = (old self).remaining()
+
+  claim @kind == old @kind
+  claim if result is some(instruction) {
+    before == [instruction] + @remaining()
+      and stated_row(instruction) == row
+      and instruction_tag(instruction) == @kind.tag
+  } else {
+    before == @remaining() and run_length(before, row) == 0
+  }
+
   if not @is_at(row) { return none }
   instruction = @upcoming
   self = Track(@rest, @kind)
@@ -32,7 +62,14 @@ fn Track.next_on(edit self, row: Size) -> Instruction? {
 
 pub Shapings is Iterator {
   fn next(edit self) -> Shaping? {
+    claim if result is some(shaping) {
+      (old self).remaining() == [Instruction.shaping(shaping)] + @remaining()
+    } else {
+      (old self).remaining() == [] and @remaining() == []
+    }
+
     claim never allocates
+    claim terminates
 
     if @track.next_on(@row) is some(:shaping(shaping)) { shaping } else { none }
   }
@@ -41,8 +78,18 @@ pub Shapings is Iterator {
 fn next_of_kind(edit rest: Instructions, kind: Kind) -> Instruction? {
   proved require rest.is_readable()
   claim rest.is_readable()
+  claim if result is some(instruction) {
+    of_kind((old rest).remaining(), kind) == [instruction] + of_kind(rest.remaining(), kind)
+      and instruction_tag(instruction) == kind.tag
+  } else {
+    of_kind((old rest).remaining(), kind) == [] and rest.remaining() == []
+  }
 
   while next_checked(edit rest) is some(instruction) {
+    invariant rest.is_readable()
+    invariant of_kind(rest.remaining(), kind) == of_kind((old rest).remaining(), kind)
+    decreases rest.remaining().size
+
     if kind_of(instruction) == kind { return instruction }
   }
 

@@ -1,0 +1,149 @@
+// Why a track that only moves forward meets each instruction on its own row.
+
+part of knitting
+
+// Whether the rows never go down, and only shapings share one.
+spec fn is_in_order(instructions: [Instruction]) -> Bool {
+  every i in 0..instructions.size {
+    every j in i + 1..instructions.size {
+      stated_row(instructions[i]) < stated_row(instructions[j])
+        or (stated_row(instructions[i]) == stated_row(instructions[j])
+          and instructions[j] is :shaping(_))
+    }
+  }
+}
+
+proof fn each_kind_is_in_order(all: [Instruction], kind: Kind) {
+  require first_misordered(all) is none
+  claim is_in_order(of_kind(all, kind))
+
+  if all.last() is some(last) {
+    earlier = all[..all.size - 1]
+    each_kind_is_in_order(earlier, kind)
+    prove of_kind(all, kind)
+      == of_kind(earlier, kind) + if instruction_tag(last) == kind.tag { [last] } else { [] }
+  }
+}
+
+spec fn after_row(all: [Instruction], kind: Kind, row: Int) -> [Instruction] {
+  of_kind(all, kind).filter(instruction => stated_row(instruction) > row)
+}
+
+// How many of the instructions at the front are on this row.
+spec fn run_length(instructions: [Instruction], row: Int) -> Int {
+  claim 0 <= result <= instructions.size
+
+  first = instructions.first() else return 0
+  if stated_row(first) == row { 1 + run_length(instructions[1..], row) } else { 0 }
+}
+
+proof fn ordered_rows_split(xs: [Instruction], row: Int) {
+  require is_in_order(xs)
+
+  spec on = xs.filter(instruction => stated_row(instruction) == row)
+  claim xs.filter(instruction => stated_row(instruction) > row - 1)
+    == on + xs.filter(instruction => stated_row(instruction) > row)
+  claim xs.filter(instruction => stated_row(instruction) <= row)
+    == xs.filter(instruction => stated_row(instruction) <= row - 1) + on
+
+  if xs.size > 0 { ordered_rows_split(xs[1..], row) }
+}
+
+proof fn run_is_whole(run: [Instruction], later: [Instruction], row: Int) {
+  require every instruction in run { stated_row(instruction) == row }
+  require every instruction in later { stated_row(instruction) > row }
+  claim run_length(run + later, row) == run.size
+
+  if run.size > 0 { run_is_whole(run[1..], later, row) }
+}
+
+// What's left of a kind after one row begins with all that it has on the next.
+proof fn row_comes_next(all: [Instruction], kind: Kind, row: Int) {
+  require first_misordered(all) is none
+  claim after_row(all, kind, row - 1) == on_row(all, kind, row) + after_row(all, kind, row)
+  claim up_to_row(all, kind, row) == up_to_row(all, kind, row - 1) + on_row(all, kind, row)
+  claim run_length(after_row(all, kind, row - 1), row) == on_row(all, kind, row).size
+
+  each_kind_is_in_order(all, kind)
+  ordered_rows_split(of_kind(all, kind), row)
+  run_is_whole(on_row(all, kind, row), after_row(all, kind, row), row)
+}
+
+// Whether the track has passed all of its kind up to this row, and nothing else.
+spec fn Track.is_past(self, all: [Instruction], kind: Kind, row: Int) -> Bool {
+  @kind == kind and @remaining() == after_row(all, kind, row)
+}
+
+spec fn Span.is_row(self, all: [Instruction], row: Int) -> Bool {
+  @start == first_needle_of(all, row) and @end == last_needle_of(all, row) + 1
+}
+
+proof fn nothing_is_before_row_0(all: [Instruction], kind: Kind) {
+  claim after_row(all, kind, -1) == of_kind(all, kind) and up_to_row(all, kind, -1) == []
+}
+
+proof fn first_fault_stays(all: [Instruction], bed: Int, row: Size, limit: Size) {
+  require row < limit, lowest_fault(all, bed, row) is none
+  claim if fault_on(all, bed, row) is some(error) { lowest_fault(all, bed, limit) == error }
+
+  if row < limit - 1 { first_fault_stays(all, bed, row, limit - 1) }
+}
+
+proof fn good_rows_add_no_fault(all: [Instruction], bed: Int, from: Size, limit: Size) {
+  require from <= limit, lowest_fault(all, bed, from) is none
+  require every row in from..limit { fault_on(all, bed, row) is none }
+  claim lowest_fault(all, bed, limit) is none
+
+  if from < limit { good_rows_add_no_fault(all, bed, from, limit - 1) }
+}
+
+proof fn needles_stay(all: [Instruction], row: Int, later: Int) {
+  require row <= later, after_row(all, :shaping, row) == []
+  claim up_to_row(all, :shaping, later) == up_to_row(all, :shaping, row)
+}
+
+// A panel whose last shaping leaves a good row goes on for ever.
+proof fn ends_without_cast_off(all: [Instruction], bed: Int, row: Size, limit: Size) {
+  require row < limit, after_row(all, :shaping, row) == [], width_of(all, row) > 0
+  require lowest_fault(all, bed, row) is none,
+    fault_on(all, bed, row) is none,
+    not is_cast_off_below(all, row)
+  claim lowest_fault(all, bed, limit) is none and not is_cast_off_below(all, limit)
+
+  if row < limit - 1 {
+    ends_without_cast_off(all, bed, row, limit - 1)
+    needles_stay(all, row, limit - 1)
+    needles_stay(all, row, limit - 2)
+    prove fault_on(all, bed, limit - 1) is none
+  }
+}
+
+spec fn is_unknitted(instruction: Instruction, cast_off: Int) -> Bool {
+  stated_row(instruction) > cast_off
+    or (stated_row(instruction) == cast_off and instruction is not :shaping(_))
+}
+
+// Whether `lowest` is the lowest row with an instruction that the cast-off leaves unknitted.
+spec fn is_lowest_unknitted(all: [Instruction], cast_off: Int, lowest: Size?) -> Bool {
+  if lowest is some(row) {
+    (any instruction in all {
+      is_unknitted(instruction, cast_off) and stated_row(instruction) == row
+    })
+      and every instruction in all {
+        if is_unknitted(instruction, cast_off) { row <= stated_row(instruction) }
+      }
+  } else {
+    every instruction in all { not is_unknitted(instruction, cast_off) }
+  }
+}
+
+// From the cast-off on, the only fault is an instruction that would never be knitted.
+proof fn ends_at_cast_off(all: [Instruction], bed: Int, cast_off: Size, lowest: Size?) {
+  require 1 <= cast_off < 65_536, width_of(all, cast_off) == 0, not is_cast_off_below(all, cast_off)
+  require lowest_fault(all, bed, cast_off) is none, is_lowest_unknitted(all, cast_off, lowest)
+  claim lowest_fault(all, bed, 65_536)
+    == if lowest is some(row) { some(KnitError.never_knitted(row)) } else { none }
+
+  good_rows_add_no_fault(all, bed, cast_off, lowest else 65_536)
+  if lowest is some(row) { first_fault_stays(all, bed, row, 65_536) }
+}
