@@ -122,3 +122,38 @@ spec fn stays_within(all: [Instruction], limit: Int, leftmost: Int, rightmost: I
     leftmost <= first_needle_of(all, row) <= last_needle_of(all, row) <= rightmost
   }
 }
+
+// The chart or yarn change that holds on a row.
+spec fn in_force(all: [Instruction], kind: Kind, row: Int) -> Instruction? {
+  up_to_row(all, kind, row).last()
+}
+
+// The symbol for a needle that's inside the row.
+spec fn symbol_at(all: [Instruction], row: Int, needle: Int) -> u8? {
+  some(:chart(chart)) = in_force(all, :chart, row) else return '.'
+  symbol_in(chart, row, needle)
+}
+
+spec fn symbol_in(chart: Chart, row: Int, needle: Int) -> u8? {
+  height = chart.symbols.size / chart.width
+  if height == 0 { return none }
+  line = (row - chart.first_row).floor_mod(height)
+  chart.symbols.get(line * chart.width + needle.floor_mod(chart.width))
+}
+
+// Whether all that a caller can ask of the row is what the instructions say for its number.
+internal spec fn Row.follows(self, all: [Instruction]) -> Bool {
+  @first_needle == first_needle_of(all, @number)
+    and @last_needle == last_needle_of(all, @number)
+    and (in_force(all, :yarn_change, @number) is some(:yarn_change(change))
+      and @carrier == change.carrier
+      and @yarn == change.yarn)
+    and @shapings().remaining() == on_row(all, :shaping, @number)
+    and every needle: Int {
+      if @stitch(needle) is some(stitch) {
+        @first_needle <= needle <= @last_needle and symbol_at(all, @number, needle) == stitch.symbol
+      } else {
+        not (@first_needle <= needle <= @last_needle)
+      }
+    }
+}

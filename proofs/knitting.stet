@@ -147,3 +147,27 @@ proof fn ends_at_cast_off(all: [Instruction], bed: Int, cast_off: Size, lowest: 
   good_rows_add_no_fault(all, bed, cast_off, lowest else 65_536)
   if lowest is some(row) { first_fault_stays(all, bed, row, 65_536) }
 }
+
+// Whether this is the chart that holds on the row.
+spec fn is_chart_on(chart: Chart?, all: [Instruction], row: Int) -> Bool {
+  if chart is some(held) {
+    in_force(all, :chart, row) == Instruction.chart(held) and held.first_row <= row
+  } else {
+    in_force(all, :chart, row) is none
+  }
+}
+
+proof fn a_row_has_at_most_one(all: [Instruction], kind: Kind, row: Int) {
+  require first_misordered(all) is none, kind != :shaping
+  claim on_row(all, kind, row).size <= 1
+
+  each_kind_is_in_order(all, kind)
+  ordered_row_has_one(of_kind(all, kind), row)
+}
+
+proof fn ordered_row_has_one(xs: [Instruction], row: Int) {
+  require is_in_order(xs), every instruction in xs { instruction is not :shaping(_) }
+  claim xs.filter(instruction => stated_row(instruction) == row).size <= 1
+
+  if xs.size > 0 { ordered_row_has_one(xs[1..], row) }
+}
