@@ -181,7 +181,7 @@ spec fn reads_to_end(bytes: [u8], end: Size) -> Bool fails ReadError | PatternEr
   reads_to_end(after_first(here), end)
 }
 
-spec fn instructions_in(bytes: [u8]) -> [Instruction] {
+internal spec fn instructions_in(bytes: [u8]) -> [Instruction] {
   decreases bytes.size
   claim result.size * header_size <= bytes.size
 

@@ -82,7 +82,7 @@ pub fn plan(panel: PanelView, needles_per_side: NeedlesPerSide) -> Plan
   // The rows are this panel's, up to its cast-off.
   claim if succeeds {
     result.all() == all
-      and result.row_count >= 1
+      and 1 <= result.row_count <= 65_535
       and width_of(all, result.row_count) == 0
       and result.stitch_count == stitches_below(all, result.row_count)
       and result.casting_off.remaining() == on_row(all, :shaping, result.row_count)

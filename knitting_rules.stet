@@ -12,7 +12,7 @@ spec fn stated_row(instruction: Instruction) -> Size {
   }
 }
 
-spec fn of_kind(all: [Instruction], kind: Kind) -> [Instruction] {
+internal spec fn of_kind(all: [Instruction], kind: Kind) -> [Instruction] {
   all.filter(instruction => instruction_tag(instruction) == kind.tag)
 }
 
@@ -53,11 +53,11 @@ spec fn right_gain(shapings: [Instruction]) -> Int {
   shapings.sum(instruction => if instruction is :shaping(shaping) { Int(shaping.right) } else { 0 })
 }
 
-spec fn first_needle_of(all: [Instruction], row: Int) -> Int {
+internal spec fn first_needle_of(all: [Instruction], row: Int) -> Int {
   -left_gain(up_to_row(all, :shaping, row))
 }
 
-spec fn last_needle_of(all: [Instruction], row: Int) -> Int {
+internal spec fn last_needle_of(all: [Instruction], row: Int) -> Int {
   right_gain(up_to_row(all, :shaping, row)) - 1
 }
 
@@ -65,7 +65,7 @@ spec fn width_of(all: [Instruction], row: Int) -> Int {
   last_needle_of(all, row) - first_needle_of(all, row) + 1
 }
 
-spec fn stitches_below(all: [Instruction], limit: Int) -> Int {
+internal spec fn stitches_below(all: [Instruction], limit: Int) -> Int {
   if limit <= 0 { 0 } else { stitches_below(all, limit - 1) + width_of(all, limit - 1) }
 }
 

@@ -1,9 +1,14 @@
 // Laws that take several calls, such as the round trip for every tree of items. This file is only
 // here for its proofs. It has no "pub module" line, so the package's users can't import it.
 import ./garment {
-  GarmentView, Garments, Instruction, Instructions, Panel, PanelView, Panels, PatternError,
+  GarmentView, Garments, Instruction, Instructions, Kind, Panel, PanelView, Panels, PatternError,
   garment_value, has_stepped, instruction_bytes, instruction_is_found, instructions_bytes,
-  instructions_differ, is_familiar, name_bytes, named_group_is_found, panels_bytes, skip_unfamiliar,
+  instructions_differ, instructions_in, is_familiar, name_bytes, named_group_is_found, panels_bytes,
+  skip_unfamiliar,
+}
+import ./knitting {
+  NeedlesPerSide, Row, accepted_rows_overlap, first_needle_of, last_needle_of, of_kind,
+  stitches_below,
 }
 import ./knitpack {
   Cursor, Length, ReadError, Tag, Writer, after_first, closing_keeps_intact, fault_among, fault_at,
@@ -11,7 +16,7 @@ import ./knitpack {
   starts_with_item, stated_tag, states_group,
 }
 
-part laws/calls, laws/garments, laws/errors, laws/unfamiliar
+part laws/calls, laws/garments, laws/errors, laws/unfamiliar, laws/rows
 
 pub type Node =
   | leaf(Tag, List<u8>)

@@ -171,3 +171,20 @@ proof fn ordered_row_has_one(xs: [Instruction], row: Int) {
 
   if xs.size > 0 { ordered_row_has_one(xs[1..], row) }
 }
+
+proof fn no_row_has_a_fault(all: [Instruction], bed: Int, row: Size, limit: Size) {
+  require row < limit, lowest_fault(all, bed, limit) is none
+  claim fault_on(all, bed, row) is none
+
+  if row < limit - 1 { no_row_has_a_fault(all, bed, row, limit - 1) }
+}
+
+internal proof fn accepted_rows_overlap(all: [Instruction], bed: Int, row_count: Size, row: Size) {
+  require refusal(all, bed) is none,
+    stays_within(all, row_count, -bed, bed - 1),
+    0 < row < row_count <= 65_535
+  claim max(first_needle_of(all, row), first_needle_of(all, row - 1))
+    <= min(last_needle_of(all, row), last_needle_of(all, row - 1))
+
+  no_row_has_a_fault(all, bed, row, 65_536)
+}
