@@ -106,16 +106,13 @@ pub fn plan(panel: PanelView, needles_per_side: NeedlesPerSide) -> Plan
   var shapings = Track(instructions, :shaping), span = Span {}
   var stitch_count: Size = 0, leftmost_needle = Int.max_value(), rightmost_needle = Int.min_value()
   proof nothing_is_before_row_0(all, :shaping)
-  proof nothing_is_before_row_0(all, :yarn_change)
   proof row_comes_next(all, :yarn_change, 0)
   prove has_yarn == (on_row(all, :yarn_change, 0).size > 0)
   for row in 0..row_limit {
     invariant shapings.is_past(all, :shaping, row - 1) and span.is_row(all, row - 1)
-    invariant -needles_per_side <= span.start <= span.end <= needles_per_side
     invariant lowest_fault(all, needles_per_side, row) is none and not is_cast_off_below(all, row)
     invariant stitch_count == stitches_below(all, row) and stitch_count <= row * 65_534
     invariant stays_within(all, row, leftmost_needle, rightmost_needle)
-    invariant -needles_per_side <= leftmost_needle and rightmost_needle < needles_per_side
     invariant if row == 0 {
       leftmost_needle == Int.max_value() and rightmost_needle == Int.min_value()
     } else {
@@ -188,6 +185,8 @@ fn Span.shape(edit self, edit shapings: Track, row: Size) {
     invariant shapings.kind == :shaping and before == done + shapings.remaining()
     invariant run.size == done.size + run_length(shapings.remaining(), row)
     invariant @start == old @start - left_gain(done) and @end == old @end + right_gain(done)
+
+    // This is why the sums can't overflow, however many shapings the row has.
     invariant max(@start.abs(), @end.abs()) <= 32_768 * (done.size + 1)
     decreases shapings.remaining().size
 

@@ -54,8 +54,6 @@ pub fn Plan.rows(self) -> Rows {
   claim terminates
 
   proof nothing_is_before_row_0(@all(), :chart)
-  proof nothing_is_before_row_0(@all(), :yarn_change)
-  proof nothing_is_before_row_0(@all(), :shaping)
   Rows {
     count: @row_count,
     shapings: Track(@instructions, :shaping),

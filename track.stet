@@ -86,7 +86,6 @@ fn next_of_kind(edit rest: Instructions, kind: Kind) -> Instruction? {
   }
 
   while next_checked(edit rest) is some(instruction) {
-    invariant rest.is_readable()
     invariant of_kind(rest.remaining(), kind) == of_kind((old rest).remaining(), kind)
     decreases rest.remaining().size
 

@@ -70,8 +70,4 @@ proof fn next_takes_the_first(before: Instructions, after: Instructions, found: 
   }
 
   claim after.is_after(before, found)
-
-  if found is some(instruction) {
-    instructions_differ(instruction, instruction_from(stated_tag(here), first_value(here)))
-  }
 }

@@ -20,8 +20,6 @@ proof fn each_kind_is_in_order(all: [Instruction], kind: Kind) {
   if all.last() is some(last) {
     earlier = all[..all.size - 1]
     each_kind_is_in_order(earlier, kind)
-    prove of_kind(all, kind)
-      == of_kind(earlier, kind) + if instruction_tag(last) == kind.tag { [last] } else { [] }
   }
 }
 
@@ -114,7 +112,6 @@ proof fn ends_without_cast_off(all: [Instruction], bed: Int, row: Size, limit: S
     ends_without_cast_off(all, bed, row, limit - 1)
     needles_stay(all, row, limit - 1)
     needles_stay(all, row, limit - 2)
-    prove fault_on(all, bed, limit - 1) is none
   }
 }
 
