@@ -166,7 +166,7 @@ A buffer is a series of items. Numbers are little-endian, text is UTF-8, and the
 The symbols are `.` knit, `-` purl, `v` slip, `o` yarn over, and `/` and `\` for decreases that lean right and left. Other tags are yours, and `garment.read` skips them wherever they are.
 
 ## What's proved
-The claims compare the code with a description of the format, in format.stet and garment_format.stet. Rules that take several calls are in proved.stet and laws/, and proofs/ has only lemmas.
+The claims compare the code with a description of the format, in format.stet and garment_format.stet, and of a panel's rows, in knitting_rules.stet. Rules that take several calls are in proved.stet and laws/, and proofs/ has only lemmas and saved proofs.
 
 **Writing, and reading back**
 - Any tree of items reads back with the same tags, values and nesting, whether its leaves are written whole or in pieces. The writer accepts the tree exactly when each item is within its limit.
@@ -185,17 +185,25 @@ The claims compare the code with a description of the format, in format.stet and
 - `Chart` accepts exactly one or more whole rows of known stitches, and keeps what it was given. Every chart is like that, including one that was read. An `unknown_stitch` error names the first.
 - `chart.stitch` returns the stitch whose symbol is at that row and column, and returns none exactly when that's outside the chart.
 
+**Rows**
+- `knitting.plan` accepts a panel exactly when nothing in "Why a panel is refused" applies. Otherwise it gives the refusal that comes first there, with its row, or the reader's first error unchanged.
+- An accepted panel gives all the rows that its plan counted, in order, and none can fail. No row is empty, reaches off the bed or shares no needle with the row before.
+- Each row's needles, carrier, yarn, shapings and stitches are what the instructions say, however the kinds are mixed and whatever unfamiliar items lie among them. So are the plan's row count, stitch total, outermost needles and cast-off.
+
 **Every call**
 - No call of the package can panic, short of running out of memory. (A tag or a limit that's outside its range is a bug in the caller, and is checked at run time where it's passed.)
 - Cursors, `validate` and the loops over garments, panels and instructions never allocate, and each of their calls ends.
+- Making a plan and getting its rows, shapings and stitches never allocates.
 
 **Where the proofs stop.** They take the standard library's claims as given, such as what valid UTF-8 is. `validate` checks only lengths, so a buffer that it accepts can still give a `PatternError`. Nothing notices a cut that falls exactly between two top-level items, or damage that leaves a good pattern. A changed bit in a tag can make a chart or a whole panel unfamiliar, so that it's skipped. Zeros read as empty items with tag 0, which are skipped too, and bytes that are added after a cut can be taken for the ones that were lost. **If your bytes can be damaged on the way, send a checksum with them.**
 
 ## What's only tested
 - That the description of the format matches the tables above, that the default limit is the longest length that they allow, and that each stitch has the right symbol. Tests have bytes that were worked out by hand, and compare the package with plain versions in tests/.
+- That the description of rows matches "Knitting a panel". Tests have rows and refusals that were worked out by hand, and compare the package with a plain version in tests/.
 - That the functions with which the laws compare two readings, such as `holds`, notice a difference.
 - Which `WriteError` each mistake gives, and the words of each error's message.
 - Speed. test/millions.stet checks that reading five million items takes seconds at most, by either of `validate`'s methods too, and slow/longest_item.stet tries a 4 GiB item.
+- That the time to get rows grows with items plus rows. test/long_panels.stet checks that 65,535 rows among three million items take seconds at most, with the kinds mixed or one after another.
 
 ## Speed
 bench/order_book.stet times a day's orders, which are 10,000 garments with 5.2 million items in 224 MB. These times are from one core of a recent Xeon, and bench/unusual.stet times tiny and unusual inputs.
@@ -206,5 +214,7 @@ bench/order_book.stet times a day's orders, which are 10,000 garments with 5.2 m
 | Validate it | 15 ms |
 | Walk it with cursors | 15 ms |
 | Decode it, and look up every stitch | 110 ms |
+
+A plan reads its panel up to four times, and its rows read it once for each kind of instruction. Planning 65,535 rows among three million items, and getting all 13 million stitches, takes about 140 ms.
 
 A writer of a large buffer uses little more memory than the bytes that it returns, and 16 bytes for each level of nesting. `validate` starts again, by a slower method, if a buffer is damaged, or if its groups are nested more than 16 deep.
