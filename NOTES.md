@@ -1,7 +1,7 @@
 # Notes
 
 ## Open questions
-- Which refusal is right for a shaping after the cast-off that takes away stitches? It could be read as leaving its row with fewer than none, which is earlier in the list of faults. But the cast-off ends the panel, so it's refused as an instruction that would never be knitted. The row is the same either way.
+- Should saved bytes be added if they're damaged, or hold an item that's over the writer's `length_limit`? The ticket names only one mistake, an open leaf. But a cut-off item would swallow what's written after it (rule 1), and a long one would get past the limit (rule 4). So `finish` refuses both, even if the damage is deep inside an unfamiliar group.
 
 ## Rules that must always hold
 1. What I wrote reads back with the same tags, values and nesting.
@@ -14,14 +14,17 @@
 8. I get every row of a panel or none. Once it's accepted no row can fail, and none reaches off the bed.
 9. Each row is exactly what the instructions say, however the kinds are mixed and whatever unfamiliar items lie among them.
 10. Getting rows allocates nothing, and its time grows with items plus rows, never their product.
+11. Saved items that I add come out byte for byte as they were saved, in order, between what I wrote before and what I write after.
+12. Adding takes time in proportion to the bytes added, however deeply they're nested and however much I've already written.
 
 ## Other rules
 - After `finish` is refused for an open item, the caller can close it and finish. Any other refusal is final for that writer, and names the first thing that went wrong.
 - A writer that has finished is empty, and can be used again.
 - `length_limit` doesn't limit the writer's memory. An open item is measured when it closes, and a writer that has refused something still stores what it's given.
+- If one call to add saved bytes has several faults, an open leaf is named first, then the damage that `validate` would name, and then the first item that's too long.
 - A cursor that fails stays where it is, and fails again if it's asked again. Damage inside a group doesn't stop the group from being skipped.
 - If several items are damaged, `validate` may not name the earliest. It checks all of a parent's items before it enters any of them.
 - An item with one of the knitting tags is refused, and not skipped, if it's in the wrong place, is a second name, or is a leaf where a group belongs or the reverse.
 - A chart needs one or more whole rows, and one with an unknown stitch is refused.
 - Names and notes may be empty, as may a garment or a panel. Instructions keep the order that they were written in, and a panel that can't be knitted is written and read like any other. It's only refused when its rows are asked for.
-- The owner has settled that a cut between top-level items is no error, that the loops over garments, panels and instructions go on after a refusal, and that there's no checksum and tag 0 is allowed.
+- The owner has settled that a cut between top-level items is no error, that the loops over garments, panels and instructions go on after a refusal, that there's no checksum and tag 0 is allowed, and that a shaping after the cast-off is refused as `never_knitted`, even if it takes away stitches.
