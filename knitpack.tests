@@ -172,4 +172,7 @@ test "each error's message says what went wrong, and where" {
   expect "{WriteError.nothing_to_close}" == "close was called with no item open"
   expect "{WriteError.no_open_leaf}" == "bytes were appended with no leaf open"
   expect "{WriteError.item_in_leaf(7)}" == "an item with tag 7 was written inside a leaf"
+  expect "{WriteError.saved_in_leaf}" == "saved items were added inside a leaf"
+  expect "{WriteError.damaged(:cut_off(7))}"
+    == "saved bytes are damaged: the header of the item at byte 7 is cut off"
 }

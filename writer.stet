@@ -38,8 +38,10 @@ pub type WriteError =
   | still_open(Tag)
   | too_long(TooLong)
   | nothing_to_close
-  | no_open_leaf       // `append` was called outside a leaf.
-  | item_in_leaf(Tag)  // This has the tag of the item that was put inside a leaf.
+  | no_open_leaf        // `append` was called outside a leaf.
+  | item_in_leaf(Tag)   // This has the tag of the item that was put inside a leaf.
+  | saved_in_leaf       // `add_saved` was called inside a leaf.
+  | damaged(ReadError)  // Its offset counts from the start of the bytes given to `add_saved`.
 
 WriteError is Shown {
   fn text(self) -> Text {
@@ -50,6 +52,8 @@ WriteError is Shown {
       :nothing_to_close => "close was called with no item open"
       :no_open_leaf => "bytes were appended with no leaf open"
       :item_in_leaf(tag) => "an item with tag {tag} was written inside a leaf"
+      :saved_in_leaf => "saved items were added inside a leaf"
+      :damaged(fault) => "saved bytes are damaged: {fault}"
     }
   }
 }
@@ -111,6 +115,29 @@ fn Writer.grow_and_put(edit self, tag: Tag, fields: u64, fields_size: FieldsSize
   @size += header_size + fields_size
   @add(tail)
   @make_room()
+}
+
+// Adds the items in `saved`, such as a finished buffer or a group's value, byte for byte where the
+// next item would go. Damaged bytes are refused, since an item that's cut off would swallow what's
+// written after it.
+pub fn Writer.add_saved(edit self, saved: [u8]) {
+  if @leaf is not none { return @refuse(:saved_in_leaf) }
+  too_long = find_too_long(saved, @length_limit) catch fault { return @refuse(:damaged(fault)) }
+  if too_long is some(item) { return @refuse(:too_long(item)) }
+  @add(saved)
+}
+
+// Checks the bytes at every depth, and returns the first item that's over the limit. A group is
+// longer than anything in it, so only the top level has to be measured.
+fn find_too_long(saved: [u8], limit: Length) -> TooLong? fails ReadError {
+  _ = validate(saved)
+  for item in Cursor(saved) {
+    if item.value.size > limit {
+      return TooLong { tag: item.tag, length: item.value.size, limit }
+    }
+  }
+
+  none
 }
 
 // Opens a group, which holds the items that are written until its `close`.
