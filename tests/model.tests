@@ -159,7 +159,34 @@ test "an item that's cut anywhere is an error" (node: Node) {
   }
 }
 
-type Step = put(Tag, List<u8>) | open_group(Tag) | open_leaf(Tag) | append(List<u8>) | close
+type Step =
+  | put(Tag, List<u8>)
+  | open_group(Tag)
+  | open_leaf(Tag)
+  | append(List<u8>)
+  | close
+  | add_saved(List<u8>)
+
+// Measures every item at every depth, and fails at the first that's too long.
+fn plain_measure(nodes: [Node], limit: Length) fails WriteError {
+  for node in nodes {
+    (tag, length) = match node {
+      :leaf(tag, value) => (tag, value.size)
+      :group(tag, children) => (tag, plain_encode(children).size)
+    }
+
+    if length > limit { fail :too_long(TooLong { tag, length, limit }) }
+    if node is :group(_, children) { plain_measure(children, limit) }
+  }
+}
+
+// Returns the saved items, read and written again.
+fn plain_saved(saved: [u8], limit: Length) -> List<u8> fails WriteError {
+  if plain_fault(saved, 0, saved.size) is some(fault) { fail :damaged(fault) }
+  nodes = plain_decode(saved) else panic("bytes with no fault should decode")
+  plain_measure(nodes, limit)
+  plain_encode(nodes)
+}
 
 // The plain writer keeps each open item's value apart, and wraps it in a header when it closes.
 type Frame { word: Int, value: List<u8> }
@@ -171,6 +198,7 @@ fn plain_write(steps: [Step], limit: Length) -> List<u8> fails WriteError {
     is_in_leaf = frames[frames.size - 1].word < 32_768
     match step {
       :put(tag, _) | :open_group(tag) | :open_leaf(tag) if is_in_leaf => fail :item_in_leaf(tag)
+      :add_saved(_) if is_in_leaf => fail :saved_in_leaf
       :append(_) if not is_in_leaf => fail :no_open_leaf
       :close if frames.size == 1 => fail :nothing_to_close
       :put(tag, value) => frames.push(Frame { word: tag, value })
@@ -178,6 +206,7 @@ fn plain_write(steps: [Step], limit: Length) -> List<u8> fails WriteError {
       :open_leaf(tag) => frames.push(Frame { word: tag, value: [] })
       :append(more) => frames[frames.size - 1].value.extend(more)
       :close => {}
+      :add_saved(saved) => frames[frames.size - 1].value.extend(plain_saved(saved, limit))
     }
 
     if step is :put(_, _) | :close {
@@ -204,6 +233,7 @@ fn expect_same_writing(steps: [Step], limit: u8) {
       :open_leaf(tag) => writer.open_leaf(tag)
       :append(more) => writer.append(more)
       :close => writer.close()
+      :add_saved(saved) => writer.add_saved(saved)
     }
   }
 
@@ -232,4 +262,45 @@ test "every series of up to six calls is treated as by the plain writer" {
       expect_same_writing(List.filled_by(size, i => choices[number / 5.pow(i) % 5]), limit)
     }
   }
+}
+
+test "every series of up to five calls that add saved bytes is treated as by the plain writer" {
+  saved = plain_encode([:group(4, [:leaf(5, [6])]), :leaf(7, [])])
+  choices: List<Step> = [
+    :put(1, [9]),
+    :open_group(2),
+    :open_leaf(3),
+    :close,
+    :add_saved(saved),
+    :add_saved([]),
+    :add_saved(copy saved[..12]),
+  ]
+
+  limit: u8 = each(6, 7, 19, 255)
+  for size in 0..=5 {
+    for number in 0..7.pow(size) {
+      expect_same_writing(List.filled_by(size, i => choices[number / 7.pow(i) % 7]), limit)
+    }
+  }
+}
+
+// Generated bytes are seldom whole items, so this starts from a tree.
+test "a saved tree is added as by the plain writer, whole or damaged" (
+  nodes: List<Node>,
+  changes: List<(u16, u8)>,
+  limit: u8,
+) {
+  var saved = plain_encode(nodes)
+  expect_same_adding(saved, limit)
+  if saved.is_empty() { return }
+  for (place, byte) in changes {
+    saved[Int(place) % saved.size] = byte
+    expect_same_adding(saved, limit)
+  }
+}
+
+fn expect_same_adding(saved: [u8], limit: u8) {
+  add: Step = :add_saved(copy saved)
+  expect_same_writing([add, :put(1, []), add], limit)
+  expect_same_writing([:open_group(2), :put(1, []), add, :close, add], limit)
 }
