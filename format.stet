@@ -65,6 +65,14 @@ internal spec fn is_intact(bytes: [u8]) -> Bool {
   (not states_group(bytes) or is_intact(first_value(bytes))) and is_intact(after_first(bytes))
 }
 
+// Whether no item's value is longer than the limit, at any depth.
+internal spec fn is_within(bytes: [u8], limit: Int) -> Bool {
+  if not starts_with_item(bytes) { return true }
+  stated_length(bytes) <= limit
+    and (not states_group(bytes) or is_within(first_value(bytes), limit))
+    and is_within(after_first(bytes), limit)
+}
+
 internal spec fn item_count(bytes: [u8]) -> Int {
   if not starts_with_item(bytes) { return 0 }
   inside = if states_group(bytes) { item_count(first_value(bytes)) } else { 0 }

@@ -121,6 +121,12 @@ fn Writer.grow_and_put(edit self, tag: Tag, fields: u64, fields_size: FieldsSize
 // next item would go. Damaged bytes are refused, since an item that's cut off would swallow what's
 // written after it.
 pub fn Writer.add_saved(edit self, saved: [u8]) {
+  claim (@problem is none)
+    == ((old self).takes_items() and is_intact(saved) and is_within(saved, @length_limit))
+  claim if @problem is none { @written() == (old self).written() + saved }
+  claim @has_same_open_items(old self)
+  claim terminates
+
   if @leaf is not none { return @refuse(:saved_in_leaf) }
   too_long = find_too_long(saved, @length_limit) catch fault { return @refuse(:damaged(fault)) }
   if too_long is some(item) { return @refuse(:too_long(item)) }
@@ -130,8 +136,14 @@ pub fn Writer.add_saved(edit self, saved: [u8]) {
 // Checks the bytes at every depth, and returns the first item that's over the limit. A group is
 // longer than anything in it, so only the top level has to be measured.
 fn find_too_long(saved: [u8], limit: Length) -> TooLong? fails ReadError {
+  claim succeeds == is_intact(saved)
+  claim if succeeds { (result is none) == is_within(saved, limit) }
+
   _ = validate(saved)
   for item in Cursor(saved) {
+    invariant is_intact(_rest.rest) and is_within(_rest.rest, limit) == is_within(saved, limit)
+
+    proof short_bytes_are_within(item.value, limit)
     if item.value.size > limit {
       return TooLong { tag: item.tag, length: item.value.size, limit }
     }

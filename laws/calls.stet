@@ -2,7 +2,13 @@
 
 part of proved
 
-pub type Call = put(Tag, List<u8>) | open_group(Tag) | open_leaf(Tag) | append(List<u8>) | close
+pub type Call =
+  | put(Tag, List<u8>)
+  | open_group(Tag)
+  | open_leaf(Tag)
+  | append(List<u8>)
+  | close
+  | add_saved(List<u8>)
 
 // If `finish` gives bytes, then every item that was opened has been closed, and `validate` accepts
 // the bytes.
@@ -40,13 +46,17 @@ fn make_call(edit writer: Writer, call: Call) {
       writer.close()
       proof closing_keeps_intact(before, writer)
     }
+    :add_saved(saved) => {
+      writer.add_saved(saved)
+      proof adding_keeps_intact(before, writer, saved)
+    }
   }
 }
 
 fn depth_change(call: Call) -> Int {
   match call {
     :open_group(_) | :open_leaf(_) => 1
-    :put(_, _) | :append(_) => 0
+    :put(_, _) | :append(_) | :add_saved(_) => 0
     :close => -1
   }
 }

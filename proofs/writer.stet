@@ -53,8 +53,29 @@ proof fn item_keeps_intact(
   claim if is_intact_inside(bytes, open_groups) { is_intact_inside(bytes + item, open_groups) }
 
   prove is_intact(item)
+  items_keep_intact(bytes, open_groups, item)
+}
+
+internal proof fn adding_keeps_intact(before: Writer, after: Writer, saved: [u8]) {
+  claim if before.takes_items()
+      and before.is_intact_so_far()
+      and is_intact(saved)
+      and after.written() == before.written() + saved
+      and after.has_same_open_items(before) {
+    after.is_intact_so_far()
+  }
+
+  items_keep_intact(before.written(), before.open_groups, saved)
+}
+
+proof fn items_keep_intact(bytes: [u8], open_groups: [OpenItem], items: [u8]) {
+  claim if is_intact(items) and is_intact_inside(bytes, open_groups) {
+    is_intact_inside(bytes + items, open_groups)
+  }
+
+  joining_keeps_intact(bytes, items)
   if open_groups.last() is some(group) and has_open_header(bytes, group, true) {
-    joining_keeps_intact(bytes[group.offset + header_size..], item)
+    joining_keeps_intact(bytes[group.offset + header_size..], items)
   }
 }
 
@@ -62,4 +83,13 @@ proof fn joining_keeps_intact(first: [u8], second: [u8]) {
   claim if is_intact(first) and is_intact(second) { is_intact(first + second) }
 
   if starts_with_item(first) { joining_keeps_intact(after_first(first), second) }
+}
+
+proof fn short_bytes_are_within(bytes: [u8], limit: Int) {
+  claim if bytes.size <= limit { is_within(bytes, limit) }
+
+  if starts_with_item(bytes) {
+    short_bytes_are_within(first_value(bytes), limit)
+    short_bytes_are_within(after_first(bytes), limit)
+  }
 }
