@@ -12,11 +12,11 @@ import ./knitting {
 }
 import ./knitpack {
   Cursor, Length, ReadError, Tag, Writer, adding_keeps_intact, after_first, closing_keeps_intact,
-  fault_among, fault_at, first_value, header, header_reads_back, is_intact, item_bytes, item_count,
-  max_length, starts_with_item, stated_tag, states_group,
+  fault_among, fault_at, first_value, header, header_reads_back, is_intact, is_within, item_bytes,
+  item_count, max_length, starts_with_item, stated_tag, states_group,
 }
 
-part laws/calls, laws/garments, laws/errors, laws/unfamiliar, laws/rows
+part laws/calls, laws/saved, laws/garments, laws/errors, laws/unfamiliar, laws/rows
 
 pub type Node =
   | leaf(Tag, List<u8>)
