@@ -136,14 +136,56 @@ fn main() {
 | `writer.put(tag, value)` | Writes a leaf, which is an item that holds bytes. |
 | `writer.open_leaf(tag)`, `writer.append(bytes)` | Write a leaf in pieces. |
 | `writer.open_group(tag)` | Opens a group, which is an item that holds items. |
+| `writer.add_saved(bytes)` | Adds items that were saved. See "Adding saved items". |
 | `writer.close()` | Closes the innermost open item. |
-| `writer.finish()` | Returns the bytes. It fails if an item is open or was too long, or if calls came in the wrong order. No other call of the writer fails. |
+| `writer.finish()` | Returns the bytes. It fails if an item is open or was too long, if saved bytes were damaged, or if calls came in the wrong order. No other call of the writer fails. |
 | `Cursor(bytes)` | Makes a cursor on the top-level items. Loop over it, or call `next()`. To skip an item, ignore it. |
 | `item.tag`, `.is_group`, `.value`, `.offset` | Describe an item. |
 | `item.enter()` | Returns a cursor on a group's items, and fails for a leaf. |
 | `knitpack.validate(bytes)` | Checks the lengths at every depth, and counts the items. It doesn't look inside leaves. |
 
 The format has no limit on nesting. If you walk untrusted bytes by recursion, give your function a `max_depth`.
+
+## Adding saved items
+`writer.add_saved(bytes)` takes any number of whole items, such as a finished buffer or a group's value. It adds them byte for byte where your next item would go, with nothing around them.
+```stet
+import knit/knitpack { Writer }
+import knit/knitpack/garment { Kind, Shaping, YarnChange }
+
+fn main() {
+  // Save a panel by itself.
+  var shop = Writer()
+  shop.open_group(Kind.panel.tag)
+  shop.put(Kind.name.tag, "pocket")
+  garment.write_instruction(edit shop, :yarn_change(YarnChange { row: 0, carrier: 1, yarn: "red" }))
+  garment.write_instruction(edit shop, :shaping(Shaping { row: 0, left: 2, right: 2, note: "" }))
+  garment.write_instruction(edit shop, :shaping(Shaping { row: 3, left: -2, right: -2, note: "" }))
+  shop.close()
+  pocket = shop.finish()
+
+  // Put it in a new garment, twice. The garment's name has to come first.
+  var writer = Writer()
+  writer.open_group(Kind.garment.tag)
+  writer.put(Kind.name.tag, "Cardigan")
+  writer.add_saved(pocket)
+  writer.add_saved(pocket)
+  writer.close()
+  bytes = writer.finish()
+
+  for cardigan in garment.read(bytes) {
+    for panel in cardigan.panels() { Console.print("{cardigan.name}: {panel.name}") }
+  }
+}
+```
+Tags mean nothing to it, so it keeps unfamiliar items, and doesn't ask whether a panel is in its right place or can be knitted. `finish` refuses these, as cases of `WriteError`:
+
+| Case | Cause |
+|-|-|
+| `saved_in_leaf` | A leaf was open, even if the bytes were empty. |
+| `damaged` | `validate` refuses the bytes. This holds its error, whose offset counts from the start of those bytes. |
+| `too_long` | One of the items is over this writer's `length_limit`. |
+
+Such a refusal is final, and loses the whole buffer. So if you join orders that others sent, call `knitpack.validate` on each one first, and leave out any that it refuses.
 
 ## The format
 A buffer is a series of items. Numbers are little-endian, text is UTF-8, and there's no padding or checksum.
@@ -172,6 +214,8 @@ The claims compare the code with a description of the format, in format.stet and
 - Any tree of items reads back with the same tags, values and nesting, whether its leaves are written whole or in pieces. The writer accepts the tree exactly when each item is within its limit.
 - Any garments read back with the same names, panels and instructions, in the same order. They're accepted exactly when each garment is within the limit.
 - `garment.write` and `write_instruction` add just the bytes that the format calls for, after any earlier calls. They're refused only if the item is over the limit, a leaf is open or an earlier call went wrong.
+- `add_saved` adds just the bytes that it's given, after what was written and inside the same open groups, and each call ends. It's refused exactly when `validate` would refuse them, an item at any depth is over the limit, a leaf is open or an earlier call went wrong.
+- Any trees that one writer saved and another added read back between the trees that were written before and after them, at the top level or in a group.
 - `finish` fails exactly when an item is open or an earlier call went wrong, as by closing an item that's over the limit. Whatever calls of the writer's methods came first, `validate` accepts any bytes that it gives.
 
 **Reading any bytes**
@@ -203,6 +247,7 @@ The claims compare the code with a description of the format, in format.stet and
 - That the functions with which the laws compare two readings, such as `holds`, notice a difference.
 - Which `WriteError` each mistake gives, and the words of each error's message.
 - Speed. test/millions.stet checks that reading five million items takes seconds at most, by either of `validate`'s methods too, and slow/longest_item.stet tries a 4 GiB item.
+- That the time to add saved items grows only with their bytes. test/large_additions.stet checks that five million items, groups nested a million deep, and a million additions to one garment or inside a million open groups take seconds at most.
 - That the time to get rows grows with items plus rows. test/long_panels.stet checks that 65,535 rows among three million items take seconds at most, with the kinds mixed or one after another.
 
 ## Speed
@@ -216,5 +261,7 @@ bench/order_book.stet times a day's orders, which are 10,000 garments with 5.2 m
 | Decode it, and look up every stitch | 110 ms |
 
 A plan reads its panel up to four times, and its rows read it once for each kind of instruction. Planning 65,535 rows among three million items, and getting all 13 million stitches, takes about 140 ms.
+
+Adding a saved buffer of five million items takes about 40 ms, and so does adding a small panel a million times.
 
 A writer of a large buffer uses little more memory than the bytes that it returns, and 16 bytes for each level of nesting. `validate` starts again, by a slower method, if a buffer is damaged, or if its groups are nested more than 16 deep.
