@@ -48,6 +48,8 @@ fn make_call(edit writer: Writer, call: Call) {
     }
     :add_saved(saved) => {
       writer.add_saved(saved)
+
+      // What it accepts is whole items, so their parent still holds only whole items.
       proof adding_keeps_intact(before, writer, saved)
     }
   }

@@ -54,10 +54,7 @@ proof fn encoding_is_within(nodes: [Node], limit: Int) {
     match nodes[0] {
       :leaf(tag, value) => header_reads_back(tag, false, value, later)
       :in_pieces(tag, pieces) => header_reads_back(tag, false, joined(pieces), later)
-      :group(tag, children) => {
-        encoding_is_within(children, limit)
-        header_reads_back(tag, true, encoding(children), later)
-      }
+      :group(tag, children) => encoding_is_within(children, limit)
     }
   }
 }

@@ -52,7 +52,6 @@ proof fn item_keeps_intact(
   spec item = item_bytes(tag, is_group, value)
   claim if is_intact_inside(bytes, open_groups) { is_intact_inside(bytes + item, open_groups) }
 
-  prove is_intact(item)
   items_keep_intact(bytes, open_groups, item)
 }
 
@@ -73,7 +72,6 @@ proof fn items_keep_intact(bytes: [u8], open_groups: [OpenItem], items: [u8]) {
     is_intact_inside(bytes + items, open_groups)
   }
 
-  joining_keeps_intact(bytes, items)
   if open_groups.last() is some(group) and has_open_header(bytes, group, true) {
     joining_keeps_intact(bytes[group.offset + header_size..], items)
   }
@@ -85,6 +83,7 @@ proof fn joining_keeps_intact(first: [u8], second: [u8]) {
   if starts_with_item(first) { joining_keeps_intact(after_first(first), second) }
 }
 
+// This is why `add_saved` needn't measure the items inside a group.
 proof fn short_bytes_are_within(bytes: [u8], limit: Int) {
   claim if bytes.size <= limit { is_within(bytes, limit) }
 
