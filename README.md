@@ -213,20 +213,20 @@ The claims compare the code with a description of the format, in format.stet and
 **Writing, and reading back**
 - Any tree of items reads back with the same tags, values and nesting, whether its leaves are written whole or in pieces. The writer accepts the tree exactly when each item is within its limit.
 - Any garments read back with the same names, panels and instructions, in the same order. They're accepted exactly when each garment is within the limit.
-- `garment.write` and `write_instruction` add just the bytes that the format calls for, after any earlier calls. They're refused only if the item is over the limit, a leaf is open or an earlier call went wrong.
-- `add_saved` adds just the bytes that it's given, after what was written and inside the same open groups, and each call ends. It's refused exactly when `validate` would refuse them, an item at any depth is over the limit, a leaf is open or an earlier call went wrong.
+- `garment.write` and `write_instruction` add just the bytes that the format calls for, after any earlier calls. The item is refused only if it's over the limit, a leaf is open or an earlier call went wrong.
+- `add_saved` adds just the bytes that it's given, where the next item would go, and never hangs. The bytes are refused exactly when `validate` would refuse them, an item at any depth is over the limit, a leaf is open or an earlier call went wrong.
 - Any trees that one writer saved and another added read back between the trees that were written before and after them, at the top level or in a group.
-- `finish` fails exactly when an item is open or an earlier call went wrong, as by closing an item that's over the limit. Whatever calls of the writer's methods came first, `validate` accepts any bytes that it gives.
+- `finish` fails exactly when an item is open or an earlier call went wrong, as by closing an item that's over the limit. If it gives bytes, `validate` accepts them, whatever calls came before.
 
 **Reading any bytes**
 - A cursor returns only the item that the next header describes, from inside its parent. It fails exactly when that header is cut off or its length overruns the parent, and ends only at the parent's end.
-- `validate` succeeds exactly when no cursor would fail at any depth, and counts the items that they'd find. That covers both of its methods. It refuses a written buffer that's cut partway through a top-level item.
-- The loops over garments, panels and instructions return what the bytes hold, and refuse exactly the items that are damaged, malformed, misplaced or unnamed. They go on or stay as "Going on after an error" says, so a caller who stops at a repeated error always finishes.
+- `validate` succeeds exactly when no cursor would fail at any depth, and counts the items that they'd find. It refuses a written buffer that's cut partway through a top-level item.
+- The loops over garments, panels and instructions return what the bytes hold, and refuse exactly the items they reach that are damaged, malformed, misplaced or unnamed. After an error they go on or stay as "Going on after an error" says, so a caller who stops at a repeated error always finishes.
 - Putting unfamiliar items before or after whole items, at any depth, changes nothing that those loops give, apart from the offsets in errors.
-- Which error a cursor, `validate` or a loop gives, and its offset.
+- A cursor, `validate` and the loops each give the right kind of error, with the offset of the item at fault.
 
 **Charts**
-- `Chart` accepts exactly one or more whole rows of known stitches, and keeps what it was given. Every chart is like that, including one that was read. An `unknown_stitch` error names the first.
+- `Chart` accepts exactly one or more whole rows of known stitches, and keeps what it was given. Every chart is like that, including one that was read. An `unknown_stitch` error names the first unknown stitch.
 - `chart.stitch` returns the stitch whose symbol is at that row and column, and returns none exactly when that's outside the chart.
 
 **Rows**
@@ -235,18 +235,20 @@ The claims compare the code with a description of the format, in format.stet and
 - Each row's needles, carrier, yarn, shapings and stitches are what the instructions say, however the kinds are mixed and whatever unfamiliar items lie among them. So are the plan's row count, stitch total, outermost needles and cast-off.
 
 **Every call**
-- No call of the package can panic, short of running out of memory. (A tag or a limit that's outside its range is a bug in the caller, and is checked at run time where it's passed.)
-- Cursors, `validate` and the loops over garments, panels and instructions never allocate, and each of their calls ends.
+- No call of the package can panic, short of running out of memory. But your own code panics if it passes a tag, a `length_limit` or a `needles_per_side` that's out of range. So check a number from outside first, as with `knitting.NeedlesPerSide.of(n)`, which gives none for a bad one.
+- Cursors, `validate` and the loops over garments, panels and instructions never allocate, and none of their calls hangs.
 - Making a plan and getting its rows, shapings and stitches never allocates.
 
-**Where the proofs stop.** They take the standard library's claims as given, such as what valid UTF-8 is. `validate` checks only lengths, so a buffer that it accepts can still give a `PatternError`. Nothing notices a cut that falls exactly between two top-level items, or damage that leaves a good pattern. A changed bit in a tag can make a chart or a whole panel unfamiliar, so that it's skipped. Zeros read as empty items with tag 0, which are skipped too, and bytes that are added after a cut can be taken for the ones that were lost. **If your bytes can be damaged on the way, send a checksum with them.**
+**Where the proofs stop.** They take the standard library's claims as given, such as what valid UTF-8 is. `validate` checks only that lengths fit, so a buffer that it accepts can still give a `PatternError`, or be over a writer's `length_limit`. The loops and `knitting.plan` never look inside an unfamiliar group, so they miss any damage or garments in there.
+
+Nothing notices a cut that falls exactly between two top-level items, or damage that leaves a good pattern. A changed bit in a tag can make a chart or a whole panel unfamiliar, so that it's skipped. Zeros read as empty items with tag 0, which are skipped too, and bytes that are added after a cut can be taken for the ones that were lost. **If your bytes can be damaged on the way, send a checksum with them.**
 
 ## What's only tested
 - That the description of the format matches the tables above, that the default limit is the longest length that they allow, and that each stitch has the right symbol. Tests have bytes that were worked out by hand, and compare the package with plain versions in tests/.
 - That the description of rows matches "Knitting a panel". Tests have rows and refusals that were worked out by hand, and compare the package with a plain version in tests/.
-- That the functions with which the laws compare two readings, such as `holds`, notice a difference.
+- That the proofs' own comparisons, such as the one of what's read with what was written, notice a difference.
 - Which `WriteError` each mistake gives, and the words of each error's message.
-- Speed. test/millions.stet checks that reading five million items takes seconds at most, by either of `validate`'s methods too, and slow/longest_item.stet tries a 4 GiB item.
+- Speed. test/millions.stet checks that reading five million items takes seconds at most, even when `validate` has to use its slower method (see "Speed"), and slow/longest_item.stet tries a 4 GiB item.
 - That the time to add saved items grows only with their bytes. test/large_additions.stet checks that five million items, groups nested a million deep, and a million additions to one garment or inside a million open groups take seconds at most.
 - That the time to get rows grows with items plus rows. test/long_panels.stet checks that 65,535 rows among three million items take seconds at most, with the kinds mixed or one after another.
 
