@@ -1,7 +1,7 @@
 # Notes
 
 ## Open questions
-- Should saved bytes be added if they're damaged, or hold an item that's over the writer's `length_limit`? The ticket names only one mistake, an open leaf. But a cut-off item would swallow what's written after it (rule 1), and a long one would get past the limit (rule 4). So `finish` refuses both, even if the damage is deep inside an unfamiliar group.
+None.
 
 ## Rules that must always hold
 1. What I wrote reads back with the same tags, values and nesting.
@@ -28,3 +28,4 @@
 - A chart needs one or more whole rows, and one with an unknown stitch is refused.
 - Names and notes may be empty, as may a garment or a panel. Instructions keep the order that they were written in, and a panel that can't be knitted is written and read like any other. It's only refused when its rows are asked for.
 - The owner has settled that a cut between top-level items is no error, that the loops over garments, panels and instructions go on after a refusal, that there's no checksum and tag 0 is allowed, and that a shaping after the cast-off is refused as `never_knitted`, even if it takes away stitches.
+- The owner has also settled that `finish` is refused for good if saved bytes are damaged at any depth, or hold an item over the limit.
