@@ -1,0 +1,39 @@
+// Short ways to write orders and to read a day's buffer in a test.
+import knitpack { Cursor, Tag, Writer }
+import knitpack/garment
+
+pub const my_tag = 100
+
+pub fn leaf(tag: Tag, value: [u8]) -> List<u8> { item(u16(tag), value) }
+
+// The value needn't be whole items.
+pub fn group(tag: Tag, value: [u8]) -> List<u8> { item(u16(tag + 0x8000), value) }
+
+fn item(word: u16, value: [u8]) -> List<u8> {
+  concat([word.le_bytes(), u32(value.size).le_bytes(), value])
+}
+
+pub fn plain(name: Str) -> List<u8> {
+  var writer = Writer()
+  garment.write(edit writer, name, [])
+  writer.finish()
+}
+
+pub fn wrapped(order: [u8]) -> List<u8> { group(my_tag, order) }
+
+// The names of the garments that were given before the end, or before the first error.
+pub data Reading { names: List<Text>, has_error: Bool = false }
+
+// This is the way that README.md shows.
+pub fn read_day(day: [u8]) -> Reading {
+  var names = List<Text>()
+  {
+    order = Cursor(day).first() else return Reading { names, has_error: true }
+    if order.tag != my_tag { return Reading { names, has_error: true } }
+    for each_garment in garment.read(order.value) { names.push(each_garment.name) }
+  } catch _ {
+    return Reading { names, has_error: true }
+  }
+
+  Reading { names }
+}
