@@ -1,7 +1,7 @@
 # Notes
 
 ## Open questions
-None.
+- Is a leaf with the wrapper's tag an error inside a garment or panel too? The loops over panels and instructions have to keep their answers, so there it's skipped like any unfamiliar item. It's an error at the top level and directly inside a wrapper.
 
 ## Rules that must always hold
 1. What I wrote reads back with the same tags, values and nesting.
@@ -16,6 +16,7 @@ None.
 10. Getting rows allocates nothing, and its time grows with items plus rows, never their product.
 11. Saved items that I add come out byte for byte as they were saved, in order, between what I wrote before and what I write after.
 12. Adding takes time in proportion to the bytes added, however deeply they're nested and however much I've already written.
+13. Reading a day's buffer gives every garment in order, plain or wrapped, or else an error. Only a cut exactly between two top-level items goes unnoticed.
 
 ## Other rules
 - After `finish` is refused for an open item, the caller can close it and finish. Any other refusal is final for that writer, and names the first thing that went wrong.
@@ -27,5 +28,6 @@ None.
 - An item with one of the knitting tags is refused, and not skipped, if it's in the wrong place, is a second name, or is a leaf where a group belongs or the reverse.
 - A chart needs one or more whole rows, and one with an unknown stitch is refused.
 - Names and notes may be empty, as may a garment or a panel. Instructions keep the order that they were written in, and a panel that can't be knitted is written and read like any other. It's only refused when its rows are asked for.
+- An empty wrapper is no error, and nor is a day's buffer that has only unfamiliar items. A wrapper inside an unfamiliar group is skipped with that group.
 - The owner has settled that a cut between top-level items is no error, that the loops over garments, panels and instructions go on after a refusal, that there's no checksum and tag 0 is allowed, and that a shaping after the cast-off is refused as `never_knitted`, even if it takes away stitches.
 - The owner has also settled that `finish` is refused for good if saved bytes are damaged at any depth, or hold an item over the limit.

@@ -102,13 +102,19 @@ You can call `next()` again after it fails. What that gives depends on the error
 So it's always safe to go on after a `PatternError`. If you go on after a `ReadError` too, stop when you get the same one twice in a row. An error in an inner loop doesn't move the loop around it. **What was refused is left out,** so a loop that ends after an error hasn't given you the whole pattern, and shouldn't be knitted as if it had.
 
 ### Noticing a lost garment
-A buffer that's cut exactly between two garments reads as a shorter one, with no error. To notice that, write the garments inside one group with a tag of your own, and read them from that group's value:
+A buffer that's cut exactly between two garments reads as a shorter one, with no error. To notice that, wrap an order's garments in one group with a tag of your own, and read them with `orders.read`:
 ```stet
-order = Cursor(bytes).first() else fail NoOrder {}  // An empty buffer gives none.
-if order.tag != 100 { fail NoOrder {} }
-for each_garment in garment.read(order.value) { Console.print(each_garment.name) }
+for each_garment in orders.read(bytes, 100) { Console.print(each_garment.name) }
 ```
-Offsets in the garments' errors then count from the start of that value. **Don't pass such a buffer straight to `garment.read`,** which skips your group with all that's in it, and finds no garments.
+It gives every garment in order, plain or wrapped, and skips other unfamiliar items. **Don't pass such a buffer to `garment.read`,** which skips your wrappers with all that's in them.
+
+`orders.read` gives the errors in the table above, and goes on or stays in the same way. A wrapper's items count as the loop's own, and offsets count from the start of the whole buffer. It also gives these:
+
+| Error | Cause | The next call |
+|-|-|-|
+| `PatternError`: `malformed` | An item with your tag is a leaf. | Goes on after that item. |
+| `PatternError`: `misplaced` | A wrapper is directly inside a wrapper. | Goes on after the inner one, and all that's in it. |
+| `OrderError`: `empty` | The buffer has no bytes. | Gives the same error, and so does every later call. |
 
 ## Items of your own
 ```stet
@@ -235,7 +241,7 @@ The claims compare the code with a description of the format, in format.stet and
 - Each row's needles, carrier, yarn, shapings and stitches are what the instructions say, however the kinds are mixed and whatever unfamiliar items lie among them. So are the plan's row count, stitch total, outermost needles and cast-off.
 
 **Every call**
-- No call of the package can panic, short of running out of memory. But your own code panics if it passes a tag, a `length_limit` or a `needles_per_side` that's out of range. So check a number from outside first, as with `knitting.NeedlesPerSide.of(n)`, which gives none for a bad one.
+- No call of the package can panic, short of running out of memory. But your own code panics if it passes a tag, a `length_limit` or a `needles_per_side` that's out of range, or 1 to 6 as a wrapper's tag. So check a number from outside first, as with `knitting.NeedlesPerSide.of(n)`, which gives none for a bad one.
 - Cursors, `validate` and the loops over garments, panels and instructions never allocate, and none of their calls hangs.
 - Making a plan and getting its rows, shapings and stitches never allocates.
 

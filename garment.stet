@@ -426,6 +426,17 @@ fn next_named_group(edit cursor: Cursor, expected: Kind) -> (Str, Cursor)?
   claim if succeeds { result is none or cursor.rest.size < old cursor.rest.size }
 
   (kind, group) = try next_familiar(edit cursor)
+  read_named_group(kind, group, expected)
+}
+
+// Reads an item that's where a garment belongs. Returns none if it's unfamiliar.
+internal fn garment_from(item: Item) -> GarmentView? fails ReadError | PatternError {
+  (name, contents) = read_named_group(try kind_of(item), item, :garment)
+  GarmentView { name, contents }
+}
+
+inline fn read_named_group(kind: Kind, group: Item, expected: Kind) -> (Str, Cursor)
+    fails ReadError | PatternError {
   if kind != expected { fail PatternError.misplaced(group.offset) }
 
   var inside = group.enter()

@@ -1,6 +1,7 @@
 // Short ways to write orders and to read a day's buffer in a test.
-import knitpack { Cursor, Tag, Writer }
+import knitpack { Tag, Writer }
 import knitpack/garment
+import knitpack/orders
 
 pub const my_tag = 100
 
@@ -24,16 +25,11 @@ pub fn wrapped(order: [u8]) -> List<u8> { group(my_tag, order) }
 // The names of the garments that were given before the end, or before the first error.
 pub data Reading { names: List<Text>, has_error: Bool = false }
 
-// This is the way that README.md shows.
 pub fn read_day(day: [u8]) -> Reading {
-  var names = List<Text>()
-  {
-    order = Cursor(day).first() else return Reading { names, has_error: true }
-    if order.tag != my_tag { return Reading { names, has_error: true } }
-    for each_garment in garment.read(order.value) { names.push(each_garment.name) }
-  } catch _ {
-    return Reading { names, has_error: true }
+  var names = List<Text>(), rest = orders.read(day, my_tag)
+  loop {
+    next = rest.next() catch _ { return Reading { names, has_error: true } }
+    view = next else return Reading { names }
+    names.push(view.name)
   }
-
-  Reading { names }
 }

@@ -1,5 +1,8 @@
 // Joins orders into a day's buffer, and reads it.
-import ./days { Reading, leaf, plain, read_day, wrapped }
+import knitpack { ReadError }
+import knitpack/garment { PatternError }
+import knitpack/orders { OrderError, WrapperTag }
+import ./days { Reading, group, leaf, my_tag, plain, read_day, wrapped }
 
 test "every order is read, plain or wrapped, wherever an unfamiliar item is" {
   place: Int? = each(none, 0, 1, 2, 3)
@@ -31,4 +34,49 @@ test "a cut in a later order is an error, but one between two orders isn't" {
 test "an empty buffer, a leaf with my tag and a wrapper in a wrapper are errors" {
   day: List<u8> = each([], [0x64, 0, 0, 0, 0, 0], wrapped(wrapped(plain("A"))))
   expect read_day(day) == Reading { names: [], has_error: true }
+}
+
+test "a wrong item is named by its place in the whole buffer, and the loop goes on after it" {
+  inside = concat([wrapped(plain("A")), leaf(my_tag, []), group(1, []), plain("B")])
+  day = concat([leaf(my_tag, []), wrapped(inside), plain("C")])
+  var rest = orders.read(day, my_tag)
+  expect rest.next() fails PatternError.malformed(0)
+  expect rest.next() fails PatternError.misplaced(12)
+  expect rest.next() fails PatternError.malformed(31)
+  expect rest.next() fails PatternError.unnamed(37)
+  expect (copy rest).map(view => view.name) == ["B", "C"]
+}
+
+test "the loop stays at damage among a wrapper's items, but passes damage inside a garment" {
+  day = wrapped(concat([group(1, [3]), plain("A"), plain("B")[..12]])) + plain("C")
+  var rest = orders.read(day, my_tag)
+  expect rest.next() fails ReadError.cut_off(12)
+  expect rest.next()?.name == "A"
+  for _ in 0..3 { expect rest.next() fails ReadError.overrun(26) }
+}
+
+test "an empty buffer is an error on every call, but an empty wrapper isn't one" {
+  var rest = orders.read([], my_tag)
+  for _ in 0..3 { expect rest.next() fails OrderError.empty }
+  expect read_day(wrapped([])) == Reading { names: [] }
+  expect "{OrderError.empty}" == "there are no bytes, so there's no order"
+}
+
+test "a wrapper's tag means nothing inside a garment" {
+  day = group(1, concat([leaf(my_tag, []), leaf(3, "A"), wrapped(plain("B"))]))
+  expect read_day(day) == Reading { names: ["A"] }
+  expect (try orders.read(day, my_tag).first()).panels().count() == 0
+}
+
+test "any tag but the machine's can be a wrapper's" {
+  expect [0, 1, 2, 3, 4, 5, 6, 7].filter(tag => WrapperTag.of(tag) is not none) == [0, 7]
+
+  tag: WrapperTag = each(0, 7, 32_767)
+  day = wrapped(plain("A")) + group(tag, plain("B"))
+  expect orders.read(day, tag).map(view => view.name) == ["B"]
+}
+
+test "the plain loop over garments still skips a wrapper" {
+  day = concat([plain("A"), wrapped(plain("B")), plain("C")])
+  expect garment.read(day).map(view => view.name) == ["A", "C"]
 }

@@ -1,5 +1,7 @@
 // Builds a day's buffer from pieces whose meaning is known, and compares what's read with that.
 import random { Rng }
+import knitpack/garment { PatternError }
+import knitpack/orders
 import ./days { Reading, group, leaf, my_tag, plain, read_day, wrapped }
 
 type Piece =
@@ -70,4 +72,20 @@ test "no garment is lost without an error, wherever a day is cut inside an item"
   pieces = likely_pieces(edit rng)
   day = bytes_of(pieces)
   for size in 0..=day.size { expect read_day(day[..size]) == plain_reading(pieces, size) }
+}
+
+test "a caller who goes on after errors loses only the items at fault" (seed: u32) {
+  var rng = random.new(seed)
+  pieces = likely_pieces(edit rng) + [:garment("last")]
+  day = bytes_of(pieces)
+  var rest = orders.read(day, my_tag)
+  for expected in meaning(pieces) {
+    if expected is some(name) {
+      expect rest.next()?.name == name
+    } else {
+      expect rest.next() fails PatternError(_)
+    }
+  }
+
+  expect rest.next() is none
 }

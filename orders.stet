@@ -1,0 +1,60 @@
+// Reads a day's buffer, which is orders joined end to end. An order is one sender's bytes. Its
+// garments are plain, or are in a wrapper, which is a group with the caller's own tag.
+
+pub module
+
+import ./garment { GarmentView, PatternError, garment_from }
+import ./knitpack { Cursor, Item, ReadError, Tag }
+
+must not panic
+
+// The tags 1 to 6 are the knitting machine's.
+pub type WrapperTag = Tag where not (1 <= it <= 6)
+
+pub type OrderError = empty
+
+OrderError is Shown {
+  fn text(self) -> Text {
+    match self {
+      :empty => "there are no bytes, so there's no order"
+    }
+  }
+}
+
+// A loop over a day's garments. After an error it goes on or stays as `Garments` does, and a
+// wrapper's items count as its own.
+pub type Day {
+  wrapper_tag: WrapperTag,
+  is_empty: Bool,
+  top_level: Cursor,
+  wrapped: Cursor,  // This has what's left of the last wrapper that was entered.
+}
+
+// Returns every garment in a buffer, plain or wrapped, to loop over.
+pub fn read(buffer: [u8], wrapper_tag: WrapperTag) -> Day {
+  claim never allocates
+
+  Day { wrapper_tag, is_empty: buffer.is_empty(), top_level: Cursor(buffer), wrapped: Cursor([]) }
+}
+
+pub Day is Iterator {
+  fn next(edit self) -> GarmentView? fails ReadError | PatternError | OrderError {
+    claim never allocates
+    claim terminates
+
+    if @is_empty { fail OrderError.empty }
+    loop {
+      decreases @top_level.rest.size + @wrapped.rest.size
+
+      is_wrapped = not @wrapped.rest.is_empty()
+      item = try if is_wrapped { @wrapped.next() } else { @top_level.next() }
+      if item.tag == @wrapper_tag {
+        if not item.is_group { fail PatternError.malformed(item.offset) }
+        if is_wrapped { fail PatternError.misplaced(item.offset) }
+        @wrapped = item.enter()
+      } else if garment_from(item) is some(view) {
+        return view
+      }
+    }
+  }
+}
