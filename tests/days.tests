@@ -33,3 +33,9 @@ pub fn read_day(day: [u8]) -> Reading {
     names.push(view.name)
   }
 }
+
+// This is the check that README.md shows.
+pub fn passes_check(_writer: Writer, order: [u8]) -> Bool {
+  _ = knitpack.validate(order) catch _ { return false }
+  true
+}

@@ -1,8 +1,8 @@
 // Joins orders into a day's buffer, and reads it.
-import knitpack { ReadError }
+import knitpack { ReadError, Writer }
 import knitpack/garment { PatternError }
 import knitpack/orders { OrderError, WrapperTag }
-import ./days { Reading, group, leaf, my_tag, plain, read_day, wrapped }
+import ./days { Reading, group, leaf, my_tag, passes_check, plain, read_day, wrapped }
 
 test "every order is read, plain or wrapped, wherever an unfamiliar item is" {
   place: Int? = each(none, 0, 1, 2, 3)
@@ -79,4 +79,13 @@ test "any tag but the machine's can be a wrapper's" {
 test "the plain loop over garments still skips a wrapper" {
   day = concat([plain("A"), wrapped(plain("B")), plain("C")])
   expect garment.read(day).map(view => view.name) == ["A", "C"]
+}
+
+test "an order may reach the writer's limit, but not pass it" {
+  writer = Writer(100)
+  expect not passes_check(writer, plain("x".repeat(200)))
+  expect passes_check(writer, plain("x".repeat(94)))
+  expect not passes_check(writer, plain("x".repeat(95)))
+  expect passes_check(writer, wrapped(plain("x".repeat(88))))
+  expect not passes_check(writer, wrapped(plain("x".repeat(89))))
 }
