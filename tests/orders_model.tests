@@ -1,8 +1,9 @@
 // Builds a day's buffer from pieces whose meaning is known, and compares what's read with that.
+import knitpack { Writer }
 import random { Rng }
 import knitpack/garment { PatternError }
 import knitpack/orders
-import ./days { Reading, group, leaf, my_tag, plain, read_day, wrapped }
+import ./days { Reading, group, leaf, my_tag, passes_check, plain, read_day, wrapped }
 
 type Piece =
   | garment(Text)
@@ -88,4 +89,45 @@ test "a caller who goes on after errors loses only the items at fault" (seed: u3
   }
 
   expect rest.next() is none
+}
+
+// Whether adding the order, and closing all that's open, would let the writer finish.
+fn would_finish(take writer: Writer, open_items: Size, order: [u8]) -> Bool {
+  var trial = writer
+  trial.add_saved(order)
+  for _ in 0..open_items { trial.close() }
+  _ = trial.finish() catch _ { return false }
+  true
+}
+
+// Makes a few calls, which may leave items open or be mistakes. Returns how many items are open.
+fn use_writer(edit rng: Rng, edit writer: Writer) -> Size {
+  var open_items: Size = 0
+  for _ in 0..rng.below(4) {
+    match rng.below(12) {
+      0 => writer.append("a mistake, unless a leaf is open")
+      1..=5 => {
+        if rng.below(5) == 0 { writer.open_leaf(9) } else { writer.open_group(9) }
+        open_items += 1
+      }
+      else => writer.put(9, "earlier")
+    }
+  }
+
+  open_items
+}
+
+test "an order passes just if the writer would finish, whatever its limit and state" (seed: u32) {
+  var rng = random.new(seed)
+  inside = likely_pieces(edit rng, 3)
+  good = bytes_of([:garment("A"), :wrapper([:garment("B")]), :unfamiliar_group(inside)])
+
+  // The last has its damage in an unfamiliar group, where only the writer looks.
+  for order in [good, copy good[..good.size - 1], good + group(900, [0])] {
+    for limit in 0..=order.size + 50 {
+      var writer = Writer(limit)
+      open_items = use_writer(edit rng, edit writer)
+      expect passes_check(writer, order) == would_finish(writer, open_items, order)
+    }
+  }
 }
