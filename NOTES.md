@@ -28,6 +28,7 @@
 - An item with one of the knitting tags is refused, and not skipped, if it's in the wrong place, is a second name, or is a leaf where a group belongs or the reverse.
 - A chart needs one or more whole rows, and one with an unknown stitch is refused.
 - Names and notes may be empty, as may a garment or a panel. Instructions keep the order that they were written in, and a panel that can't be knitted is written and read like any other. It's only refused when its rows are asked for.
+- If the writer has groups open, `orders.check` also refuses an order that would take one of them over the limit, and names the outermost. If it has a leaf open or has already refused something, every order is refused, with the writer's reason.
 - An empty wrapper is no error, and nor is a day's buffer that has only unfamiliar items. A wrapper inside an unfamiliar group is skipped with that group.
 - The owner has settled that a cut between top-level items is no error, that the loops over garments, panels and instructions go on after a refusal, that there's no checksum and tag 0 is allowed, and that a shaping after the cast-off is refused as `never_knitted`, even if it takes away stitches.
 - The owner has also settled that `finish` is refused for good if saved bytes are damaged at any depth, or hold an item over the limit.

@@ -1,10 +1,11 @@
-// Reads a day's buffer, which is orders joined end to end. An order is one sender's bytes. Its
-// garments are plain, or are in a wrapper, which is a group with the caller's own tag.
+// Checks orders, and reads a day's buffer, which is orders joined end to end. An order is one
+// sender's bytes. Its garments are plain, or are in a wrapper, which is a group with the caller's
+// own tag.
 
 pub module
 
 import ./garment { GarmentView, PatternError, garment_from }
-import ./knitpack { Cursor, Item, ReadError, Tag }
+import ./knitpack { Cursor, Item, ReadError, Tag, WriteError, Writer }
 
 must not panic
 
@@ -28,6 +29,15 @@ pub type Day {
   is_empty: Bool,
   top_level: Cursor,
   wrapped: Cursor,  // This has what's left of the last wrapper that was entered.
+}
+
+// Call this just before `writer.add_saved(order)`, and leave the order out if it fails. It fails if
+// the writer would then refuse to finish.
+pub fn check(writer: Writer, order: [u8]) fails WriteError {
+  claim never allocates
+  claim terminates
+
+  writer.check_saved(order)
 }
 
 // Returns every garment in a buffer, plain or wrapped, to loop over.

@@ -127,10 +127,28 @@ pub fn Writer.add_saved(edit self, saved: [u8]) {
   claim @has_same_open_items(old self)
   claim terminates
 
-  if @leaf is not none { return @refuse(:saved_in_leaf) }
-  too_long = find_too_long(saved, @length_limit) catch fault { return @refuse(:damaged(fault)) }
-  if too_long is some(item) { return @refuse(:too_long(item)) }
+  if @saved_problem(saved) is some(problem) { return @refuse(problem) }
   @add(saved)
+}
+
+// Fails with a reason if the writer couldn't finish after adding these bytes, even once its open
+// items were closed.
+internal fn Writer.check_saved(self, saved: [u8]) fails WriteError {
+  if @problem is some(problem) { fail problem }
+  if @saved_problem(saved) is some(problem) { fail problem }
+
+  // The outermost group is the longest.
+  group = @open_groups.first() else return
+  length = @size + saved.size - group.offset - header_size
+  if length > @length_limit {
+    fail :too_long(TooLong { tag: group.tag, length, limit: @length_limit })
+  }
+}
+
+inline fn Writer.saved_problem(self, saved: [u8]) -> WriteError? {
+  if @leaf is not none { return :saved_in_leaf }
+  too_long = find_too_long(saved, @length_limit) catch fault { return :damaged(fault) }
+  :too_long(try too_long)
 }
 
 // Checks the bytes at every depth, and returns the first item that's over the limit. A group is

@@ -34,8 +34,7 @@ pub fn read_day(day: [u8]) -> Reading {
   }
 }
 
-// This is the check that README.md shows.
-pub fn passes_check(_writer: Writer, order: [u8]) -> Bool {
-  _ = knitpack.validate(order) catch _ { return false }
+pub fn passes_check(writer: Writer, order: [u8]) -> Bool {
+  orders.check(writer, order) catch _ { return false }
   true
 }

@@ -1,5 +1,5 @@
 // Joins orders into a day's buffer, and reads it.
-import knitpack { ReadError, Writer }
+import knitpack { ReadError, TooLong, WriteError, Writer }
 import knitpack/garment { PatternError }
 import knitpack/orders { OrderError, WrapperTag }
 import ./days { Reading, group, leaf, my_tag, passes_check, plain, read_day, wrapped }
@@ -88,4 +88,34 @@ test "an order may reach the writer's limit, but not pass it" {
   expect not passes_check(writer, plain("x".repeat(95)))
   expect passes_check(writer, wrapped(plain("x".repeat(88))))
   expect not passes_check(writer, wrapped(plain("x".repeat(89))))
+}
+
+test "the check says why the writer would refuse, and leaves it as it was" {
+  var writer = Writer(100)
+  writer.add_saved(plain("A"))
+  expect orders.check(writer, plain("x".repeat(200))) fails WriteError.too_long(TooLong {
+    tag: 1,
+    length: 206,
+    limit: 100,
+  })
+
+  expect orders.check(writer, plain("B") + group(900, [0])) fails WriteError.damaged(:cut_off(19))
+  expect writer.finish() == plain("A")
+
+  writer.open_leaf(9)
+  expect orders.check(writer, plain("B")) fails WriteError.saved_in_leaf
+  writer.put(8, [])
+  expect orders.check(writer, plain("B")) fails WriteError.item_in_leaf(8)
+}
+
+test "an order is refused if it would take an open group over the limit" {
+  var writer = Writer(26)
+  writer.open_group(my_tag)
+  writer.add_saved(plain("A"))
+  expect passes_check(writer, plain("B"))
+  expect orders.check(writer, plain("BB")) fails WriteError.too_long(TooLong {
+    tag: my_tag,
+    length: 27,
+    limit: 26,
+  })
 }
