@@ -1,5 +1,5 @@
 // Short ways to write orders and to read a day's buffer in a test.
-import knitpack { Tag, Writer }
+import knitpack { Length, Tag, Writer }
 import knitpack/garment
 import knitpack/orders
 
@@ -20,6 +20,10 @@ pub fn plain(name: Str) -> List<u8> {
   writer.finish()
 }
 
+pub fn garment_with(name: Str, items: [u8]) -> List<u8> { group(1, leaf(3, name) + items) }
+
+pub fn panel(items: [u8]) -> List<u8> { group(2, leaf(3, "p") + items) }
+
 pub fn wrapped(order: [u8]) -> List<u8> { group(my_tag, order) }
 
 // The names of the garments that were given before the end, or before the first error.
@@ -37,4 +41,14 @@ pub fn read_day(day: [u8]) -> Reading {
 pub fn passes_check(writer: Writer, order: [u8]) -> Bool {
   orders.check(writer, order) catch _ { return false }
   true
+}
+
+// Returns the day's buffer, and the positions of the orders that were left out.
+pub fn join(sent: [List<u8>], limit: Length) -> (List<u8>, List<Int>) {
+  var writer = Writer(limit), left_out = List<Int>()
+  for position, order in sent {
+    if passes_check(writer, order) { writer.add_saved(order) } else { left_out.push(position) }
+  }
+
+  (writer.finish(), left_out)
 }

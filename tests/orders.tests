@@ -2,7 +2,9 @@
 import knitpack { ReadError, TooLong, WriteError, Writer }
 import knitpack/garment { PatternError }
 import knitpack/orders { OrderError, WrapperTag }
-import ./days { Reading, group, leaf, my_tag, passes_check, plain, read_day, wrapped }
+import ./days {
+  Reading, garment_with, group, join, leaf, my_tag, panel, passes_check, plain, read_day, wrapped,
+}
 
 test "every order is read, plain or wrapped, wherever an unfamiliar item is" {
   place: Int? = each(none, 0, 1, 2, 3)
@@ -118,4 +120,33 @@ test "an order is refused if it would take an open group over the limit" {
     length: 27,
     limit: 26,
   })
+}
+
+const nameless: List<u8> = [0x01, 0x80, 0, 0, 0, 0]
+
+test "an order that can't be read to its end, or has no garment, is refused" {
+  bad_chart: List<u8> = [0x04, 0, 0x05, 0, 0, 0, 0, 0, 0x01, 0, 0x78]
+  order = each(nameless, panel([]), garment_with("A", panel(bad_chart)), group(900, plain("A")), [])
+  expect not passes_check(Writer(), order)
+  expect not passes_check(Writer(), wrapped(order))
+}
+
+test "the check doesn't ask whether a panel can be knitted" {
+  order = garment_with("A", panel([]))
+  expect passes_check(Writer(), order) and passes_check(Writer(), wrapped(order))
+}
+
+test "a day's bad orders are left out, and the rest are read" {
+  sent: List<List<u8>> = [
+    plain("A"),
+    copy wrapped(plain("B"))[..18],
+    plain("x".repeat(200)),
+    nameless,
+    wrapped(plain("C")),
+    plain("D"),
+  ]
+
+  (day, left_out) = join(sent, 100)
+  expect read_day(day) == Reading { names: ["A", "C", "D"] }
+  expect left_out == [1, 2, 3] and day.size == 45
 }
