@@ -3,10 +3,13 @@ import knitpack { Writer }
 import random { Rng }
 import knitpack/garment { PatternError }
 import knitpack/orders
-import ./days { Reading, group, leaf, my_tag, passes_check, plain, read_day, wrapped }
+import ./days {
+  Reading, garment_with, group, join, leaf, my_tag, panel, passes_check, read_day, wrapped,
+}
 
 type Piece =
   | garment(Text)
+  | spoiled_garment(Text, Flaw)
   | wrapper(List<Piece>)
   | unfamiliar_leaf
   | unfamiliar_group(List<Piece>)
@@ -14,15 +17,34 @@ type Piece =
   | nameless_garment
   | lone_panel
 
+// Each of these comes after a garment's name and a good panel, so only the inner loops find it.
+type Flaw = second_name | nameless_panel | stray_chart | unknown_stitch | bad_note | cut_instruction
+
+fn good_panel() -> List<u8> {
+  panel(concat([leaf(5, [0, 0, 1]), leaf(900, []), leaf(4, [0, 0, 1, 0, '-'])]))
+}
+
+fn flaw_bytes(flaw: Flaw) -> List<u8> {
+  match flaw {
+    :second_name => leaf(3, "again")
+    :nameless_panel => group(2, [])
+    :stray_chart => leaf(4, [0, 0, 1, 0, '-'])
+    :unknown_stitch => panel(leaf(5, [0, 0, 1]) + leaf(4, [0, 0, 1, 0, 'x']))
+    :bad_note => panel(leaf(6, [0, 0, 0, 0, 0, 0, 0xff]))
+    :cut_instruction => panel([5, 0])
+  }
+}
+
 fn bytes_of(pieces: [Piece]) -> List<u8> {
   pieces.flat_map(piece => match piece {
-    :garment(name) => plain(name)
+    :garment(name) => garment_with(name, good_panel())
+    :spoiled_garment(name, flaw) => garment_with(name, good_panel() + flaw_bytes(flaw))
     :wrapper(inside) => wrapped(bytes_of(inside))
     :unfamiliar_leaf => leaf(900, "rush")
     :unfamiliar_group(inside) => group(900, bytes_of(inside))
     :leaf_with_my_tag => leaf(my_tag, [])
     :nameless_garment => group(1, [])
-    :lone_panel => group(2, leaf(3, "p"))
+    :lone_panel => panel([])
   })
 }
 
@@ -36,6 +58,7 @@ fn likely_pieces(edit rng: Rng, depth: Size = 0) -> List<Piece> {
     4..=7 if depth < 3 => :unfamiliar_group(likely_pieces(edit rng, depth + 1))
     8..=11 => :unfamiliar_leaf
     12..=25 if depth == 0 => :wrapper(likely_pieces(edit rng, depth + 1))
+    26..=28 => :spoiled_garment("spoiled", Flaw.all[rng.below(Flaw.all.size)])
     else => :garment("{rng.below(1000)}")
   })
 }
@@ -45,7 +68,7 @@ fn meaning(pieces: [Piece], is_wrapped: Bool = false) -> List<Text?> {
   var answers = List<Text?>()
   for piece in pieces {
     match piece {
-      :garment(name) => answers.push(name)
+      :garment(name) | :spoiled_garment(name, _) => answers.push(name)
       :wrapper(inside) if not is_wrapped => answers.extend(meaning(inside, true))
       :unfamiliar_leaf | :unfamiliar_group(_) => {}
       :wrapper(_) | :leaf_with_my_tag | :nameless_garment | :lone_panel => answers.push(none)
@@ -130,4 +153,68 @@ test "an order passes just if the writer would finish, whatever its limit and st
       expect passes_check(writer, order) == would_finish(writer, open_items, order)
     }
   }
+}
+
+// Says whether the order has a spoiled garment, apart from those in unfamiliar groups.
+fn has_spoiled(pieces: [Piece]) -> Bool {
+  pieces.any(piece => if piece is :wrapper(inside) {
+    has_spoiled(inside)
+  } else {
+    piece is :spoiled_garment(_, _)
+  })
+}
+
+test "an order passes just if it has a garment, and nothing in it is wrong" (seed: u32) {
+  var rng = random.new(seed)
+  for _ in 0..20 {
+    pieces = likely_pieces(edit rng)
+    (order, answers) = (bytes_of(pieces), meaning(pieces))
+    is_good = not answers.is_empty() and not answers.has(none) and not has_spoiled(pieces)
+    expect passes_check(Writer(), order) == (is_good and would_finish(Writer(), 0, order))
+  }
+}
+
+// Reads down to the last instruction, and gives a line for each garment, panel and instruction.
+fn describe(buffer: [u8]) -> List<Text> {
+  var lines = List<Text>()
+  for view in orders.read(buffer, my_tag) {
+    lines.push("garment {view.name}")
+    for each_panel in view.panels() {
+      lines.push("panel {each_panel.name}")
+      for instruction in each_panel.instructions() {
+        lines.push(match instruction {
+          :chart(chart) => "chart {chart.first_row} {chart.width} {chart.symbols.utf8_lossy()}"
+          :yarn_change(change) => "{change}"
+          :shaping(shaping) => "{shaping}"
+        })
+      }
+    }
+  }
+
+  lines
+}
+
+test "a day of checked orders reads back as all their garments, whatever is sent" (seed: u32) {
+  var rng = random.new(seed), sent = List<List<u8>>()
+  for _ in 0..20 {
+    var order = bytes_of(likely_pieces(edit rng))
+    if not order.is_empty() {
+      match rng.below(4) {
+        0 => order.truncate(rng.below(order.size))
+        1 => order[rng.below(order.size)] ^= u8(1 << rng.below(8))
+        else => {}
+      }
+    }
+
+    sent.push(order)
+  }
+
+  sent.insert(rng.below(sent.size), bytes_of([:garment("good")]))
+  (day, left_out) = join(sent, rng.between(60, 300))
+  var expected = List<Text>()
+  for position, order in sent {
+    if not left_out.has(position) { expected.extend(describe(order)) }
+  }
+
+  expect expected.has("garment good") and describe(day) == expected
 }
