@@ -191,7 +191,7 @@ Tags mean nothing to it, so it keeps unfamiliar items, and doesn't ask whether a
 | `damaged` | `validate` refuses the bytes. This holds its error, whose offset counts from the start of those bytes. |
 | `too_long` | One of the items is over this writer's `length_limit`. |
 
-Such a refusal is final, and loses the whole buffer. So if you join orders that others sent, call `orders.check(writer, order)` on each one first, and leave out any that it refuses. `validate` isn't enough, since it doesn't know your writer's limit.
+Such a refusal is final, and loses the whole buffer. So if you join orders that others sent, call `orders.check(writer, order, wrapper_tag)` on each one first, and leave out any that it refuses. `validate` isn't enough, since it doesn't know your writer's limit, or whether the garments can be read.
 
 ## The format
 A buffer is a series of items. Numbers are little-endian, text is UTF-8, and there's no padding or checksum.

@@ -4,7 +4,7 @@
 
 pub module
 
-import ./garment { GarmentView, PatternError, garment_from }
+import ./garment { GarmentView, Panels, PatternError, garment_from }
 import ./knitpack { Cursor, Item, ReadError, Tag, WriteError, Writer }
 
 must not panic
@@ -12,12 +12,13 @@ must not panic
 // The tags 1 to 6 are the knitting machine's.
 pub type WrapperTag = Tag where not (1 <= it <= 6)
 
-pub type OrderError = empty
+pub type OrderError = empty | no_garment  // Only `check` gives `no_garment`.
 
 OrderError is Shown {
   fn text(self) -> Text {
     match self {
       :empty => "there are no bytes, so there's no order"
+      :no_garment => "the order has no garment"
     }
   }
 }
@@ -32,12 +33,28 @@ pub type Day {
 }
 
 // Call this just before `writer.add_saved(order)`, and leave the order out if it fails. It fails if
-// the writer would then refuse to finish.
-pub fn check(writer: Writer, order: [u8]) fails WriteError {
+// the writer would then refuse to finish, or if reading the order down to its last instruction
+// would give an error or no garment. It doesn't ask whether a panel can be knitted.
+pub fn check(writer: Writer, order: [u8], wrapper_tag: WrapperTag)
+    fails WriteError | ReadError | PatternError | OrderError {
   claim never allocates
   claim terminates
 
   writer.check_saved(order)
+
+  var has_garment = false
+  for view in read(order, wrapper_tag) {
+    check_panels(view.panels())
+    has_garment = true
+  }
+
+  if not has_garment { fail OrderError.no_garment }
+}
+
+fn check_panels(panels: Panels) fails ReadError | PatternError {
+  for panel in copy panels {
+    for _ in panel.instructions() {}
+  }
 }
 
 // Returns every garment in a buffer, plain or wrapped, to loop over.

@@ -39,7 +39,7 @@ pub fn read_day(day: [u8]) -> Reading {
 }
 
 pub fn passes_check(writer: Writer, order: [u8]) -> Bool {
-  orders.check(writer, order) catch _ { return false }
+  orders.check(writer, order, my_tag) catch _ { return false }
   true
 }
 

@@ -95,19 +95,21 @@ test "an order may reach the writer's limit, but not pass it" {
 test "the check says why the writer would refuse, and leaves it as it was" {
   var writer = Writer(100)
   writer.add_saved(plain("A"))
-  expect orders.check(writer, plain("x".repeat(200))) fails WriteError.too_long(TooLong {
+  expect orders.check(writer, plain("x".repeat(200)), my_tag) fails WriteError.too_long(TooLong {
     tag: 1,
     length: 206,
     limit: 100,
   })
 
-  expect orders.check(writer, plain("B") + group(900, [0])) fails WriteError.damaged(:cut_off(19))
+  expect orders.check(writer, plain("B") + group(900, [0]), my_tag) fails WriteError.damaged(
+    :cut_off(19)
+  )
   expect writer.finish() == plain("A")
 
   writer.open_leaf(9)
-  expect orders.check(writer, plain("B")) fails WriteError.saved_in_leaf
+  expect orders.check(writer, plain("B"), my_tag) fails WriteError.saved_in_leaf
   writer.put(8, [])
-  expect orders.check(writer, plain("B")) fails WriteError.item_in_leaf(8)
+  expect orders.check(writer, plain("B"), my_tag) fails WriteError.item_in_leaf(8)
 }
 
 test "an order is refused if it would take an open group over the limit" {
@@ -115,7 +117,7 @@ test "an order is refused if it would take an open group over the limit" {
   writer.open_group(my_tag)
   writer.add_saved(plain("A"))
   expect passes_check(writer, plain("B"))
-  expect orders.check(writer, plain("BB")) fails WriteError.too_long(TooLong {
+  expect orders.check(writer, plain("BB"), my_tag) fails WriteError.too_long(TooLong {
     tag: my_tag,
     length: 27,
     limit: 26,
@@ -129,6 +131,19 @@ test "an order that can't be read to its end, or has no garment, is refused" {
   order = each(nameless, panel([]), garment_with("A", panel(bad_chart)), group(900, plain("A")), [])
   expect not passes_check(Writer(), order)
   expect not passes_check(Writer(), wrapped(order))
+}
+
+test "the check gives the reader's first error, with its place in the order" {
+  var writer = Writer(100)
+  writer.add_saved(plain("A"))
+  expect orders.check(writer, [], my_tag) fails OrderError.empty
+  expect orders.check(writer, wrapped([]), my_tag) fails OrderError.no_garment
+  expect orders.check(writer, plain("B") + nameless, my_tag) fails PatternError.unnamed(13)
+
+  spoiled = garment_with("B", panel(leaf(4, [])))
+  expect orders.check(writer, wrapped(spoiled + nameless), my_tag) fails PatternError.malformed(32)
+  expect orders.check(writer, nameless + [0], my_tag) fails WriteError.damaged(:cut_off(6))
+  expect "{OrderError.no_garment}" == "the order has no garment"
 }
 
 test "the check doesn't ask whether a panel can be knitted" {
