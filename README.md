@@ -101,18 +101,76 @@ You can call `next()` again after it fails. What that gives depends on the error
 
 So it's always safe to go on after a `PatternError`. If you go on after a `ReadError` too, stop when you get the same one twice in a row. An error in an inner loop doesn't move the loop around it. **What was refused is left out,** so a loop that ends after an error hasn't given you the whole pattern, and shouldn't be knitted as if it had.
 
-### Noticing a lost garment
-A buffer that's cut exactly between two garments reads as a shorter one, with no error. To notice that, wrap an order's garments in one group with a tag of your own, and read them with `orders.read`:
-```stet
-for each_garment in orders.read(bytes, 100) { Console.print(each_garment.name) }
-```
-It gives every garment in order, plain or wrapped, and skips other unfamiliar items. **Don't pass such a buffer to `garment.read`,** which skips your wrappers with all that's in them.
+## Joining a day's orders
+An order is one sender's bytes. If its garments are plain, a cut exactly between two of them leaves a shorter order, with no error. To notice that, have the sender wrap them in one group with a tag of your own, which can be any but 1 to 6.
 
-`orders.read` gives the errors in the table above, and goes on or stays in the same way. A wrapper's items count as the loop's own, and offsets count from the start of the whole buffer. It also gives these:
+Check each order before you add it, since one bad order could lose the whole day. Then read the day with `orders.read`. **Don't use `garment.read`,** which skips your wrappers with all that's in them.
+```stet
+import knit/knitpack { Writer }
+import knit/knitpack/garment
+import knit/knitpack/orders
+
+const wrapper_tag = 100
+
+// This is what a sender does.
+fn order_for(name: Str, is_wrapped: Bool) -> List<u8> {
+  var writer = Writer()
+  if is_wrapped { writer.open_group(wrapper_tag) }
+  garment.write(edit writer, name, [])
+  if is_wrapped { writer.close() }
+  writer.finish()
+}
+
+fn main() {
+  sent: List<(Str, List<u8>)> = [
+    ("Ann", order_for("A", false)),
+    ("Bob", copy order_for("B", true)[..18]),    // This has lost its last byte.
+    ("Cai", order_for("x".repeat(200), false)),  // This is over the limit.
+    ("Dee", [0x01, 0x80, 0, 0, 0, 0]),           // This garment has no name.
+    ("Eve", order_for("C", true)),
+    ("Fay", order_for("D", false)),
+  ]
+
+  var writer = Writer(length_limit: 100)
+  for (sender, order) in sent {
+    orders.check(writer, order, wrapper_tag) catch reason {
+      Console.print("Left out {sender}'s order: {reason}")
+      continue
+    }
+
+    writer.add_saved(order)
+  }
+
+  day = writer.finish()
+  for each_garment in orders.read(day, wrapper_tag) { Console.print("Knit {each_garment.name}") }
+}
+```
+It prints:
+```text
+Left out Bob's order: saved bytes are damaged: the item at byte 0 is longer than the room that's left for it
+Left out Cai's order: an item with tag 1 has 206 bytes, but length_limit is 100
+Left out Dee's order: the garment or panel at byte 0 doesn't begin with a name
+Knit A
+Knit C
+Knit D
+```
+Add the orders at the top level, as here. If none passed, the day's buffer is empty, and reading it is an error. **A day's buffer that's cut exactly between two orders still reads as a shorter one,** with no error, even if they're wrapped.
+
+### Why an order is refused
+`orders.check(writer, order, wrapper_tag)` doesn't change the writer, and doesn't ask whether a panel can be knitted. It gives the first of these, and offsets count from the start of the order.
+
+| Error | Cause |
+|-|-|
+| `WriteError` | With the order added, `finish` would refuse, even once any open items were closed. See "Adding saved items". |
+| `ReadError`, `PatternError` or `OrderError.empty` | It's the first error from reading the order with `orders.read`, down to its last instruction. |
+| `OrderError.no_garment` | That reading gives no garment. |
+
+### Reading the day
+`orders.read(buffer, wrapper_tag)` gives every garment in order, plain or wrapped, and skips other unfamiliar items. It gives the errors in "Going on after an error", and goes on or stays in the same way. A wrapper's items count as the loop's own, and offsets count from the start of the whole buffer. It also gives these:
 
 | Error | Cause | The next call |
 |-|-|-|
-| `PatternError`: `malformed` | An item with your tag is a leaf. | Goes on after that item. |
+| `PatternError`: `malformed` | An item with your tag is a leaf, at the top level or directly inside a wrapper. | Goes on after that item. |
 | `PatternError`: `misplaced` | A wrapper is directly inside a wrapper. | Goes on after the inner one, and all that's in it. |
 | `OrderError`: `empty` | The buffer has no bytes. | Gives the same error, and so does every later call. |
 
@@ -191,7 +249,7 @@ Tags mean nothing to it, so it keeps unfamiliar items, and doesn't ask whether a
 | `damaged` | `validate` refuses the bytes. This holds its error, whose offset counts from the start of those bytes. |
 | `too_long` | One of the items is over this writer's `length_limit`. |
 
-Such a refusal is final, and loses the whole buffer. So if you join orders that others sent, call `orders.check(writer, order, wrapper_tag)` on each one first, and leave out any that it refuses. `validate` isn't enough, since it doesn't know your writer's limit, or whether the garments can be read.
+Such a refusal is final, and loses the whole buffer. So if you join orders that others sent, call `orders.check` on each one first, as in "Joining a day's orders". `validate` isn't enough, since it doesn't know your writer's limit, or whether the garments can be read.
 
 ## The format
 A buffer is a series of items. Numbers are little-endian, text is UTF-8, and there's no padding or checksum.
