@@ -50,6 +50,14 @@ test "the widest panel is measured" {
   expect measure(widest, 32_767) == (65_535, 4_294_770_690, -32_767, 32_766)
 }
 
+test "a tall panel that changes is measured, or refused at the right row" {
+  uncut = cast_on_and([shape(30_000, 1, 0)])
+  tall = uncut + [shape(65_535, -3, -2)]
+  expect measure(tall) == (65_535, 297_675, -3, 1)
+  expect measure(tall, 2) fails KnitError.off_the_bed(30_000)
+  expect measure(uncut) fails KnitError.never_cast_off
+}
+
 test "row 0 needs stitches, and then yarn, and then room" {
   expect measure([]) fails KnitError.nothing_cast_on(0)
   expect measure([yarn(0), shape(0, 2, -3)]) fails KnitError.nothing_cast_on(0)
