@@ -18,6 +18,7 @@
 12. Adding takes time in proportion to the bytes added, however deeply they're nested and however much I've already written.
 13. Reading a day's buffer gives every garment in order, plain or wrapped, or else an error. Only a cut exactly between two top-level items goes unnoticed.
 14. If I add only orders that pass `orders.check`, and at least one, my buffer finishes, and reads back as all their garments, in order, with no error.
+15. Planning's time grows with a panel's items, and not with its rows.
 
 ## Other rules
 - After `finish` is refused for an open item, the caller can close it and finish. Any other refusal is final for that writer, and names the first thing that went wrong.

@@ -111,7 +111,11 @@ pub fn plan(panel: PanelView, needles_per_side: NeedlesPerSide) -> Plan
   proof nothing_is_before_row_0(all, :shaping)
   proof row_comes_next(all, :yarn_change, 0)
   prove has_yarn == (on_row(all, :yarn_change, 0).size > 0)
-  for row in 0..row_limit {
+
+  // Only row 0 and the rows that have shapings are visited.
+  var row: Size = 0
+  loop {
+    invariant row < row_limit and (row == 0 or shapings.is_at(row))
     invariant shapings.is_past(all, :shaping, row - 1) and span.is_row(all, row - 1)
     invariant lowest_fault(all, needles_per_side, row) is none and not is_cast_off_below(all, row)
     invariant stitch_count == stitches_below(all, row) and stitch_count <= row * 65_534
@@ -124,6 +128,11 @@ pub fn plan(panel: PanelView, needles_per_side: NeedlesPerSide) -> Plan
         and (any below in 0..row { first_needle_of(all, below) == leftmost_needle })
         and (any below in 0..row { last_needle_of(all, below) == rightmost_needle })
     }
+
+    // The work so far is the first readings of the panel, and some for each byte that's passed.
+    invariant shapings.unread() <= reader.unread()
+    invariant cost.steps() <= 50 * (reader.unread() - shapings.unread()) + 8 * reader.unread() + 60
+    decreases row_limit - row
 
     proof row_comes_next(all, :shaping, row)
     proof first_fault_stays(all, needles_per_side, row, row_limit)
@@ -151,18 +160,17 @@ pub fn plan(panel: PanelView, needles_per_side: NeedlesPerSide) -> Plan
     if not span.is_on_bed(needles_per_side) { fail KnitError.off_the_bed(row) }
     if row > 0 and not span.overlaps(before) { fail KnitError.no_shared_needle(row) }
 
-    // With no shapings left, every later row would be like this one.
-    if shapings.upcoming is none {
-      proof ends_without_cast_off(all, needles_per_side, row, row_limit)
-      break
-    }
+    // Each row is like this one until the next shaping, and so has no fault of its own.
+    spec alike_until = if shapings.upcoming is some(next) { stated_row(next) } else { row_limit }
+    proof no_shaping_comes_sooner(all, row, alike_until)
+    proof unshaped_rows_are_alike(all, needles_per_side, row, alike_until)
+    some(:shaping(next)) = shapings.upcoming else fail KnitError.never_cast_off
 
-    stitch_count += Size(span.end - span.start)
+    stitch_count += Size(span.end - span.start) * (next.row - row)
     leftmost_needle = min(leftmost_needle, Int(span.start))
     rightmost_needle = max(rightmost_needle, Int(span.end - 1))
+    row = next.row
   }
-
-  fail KnitError.never_cast_off
 }
 
 // Returns the shapings of the row that ends the panel, to loop over.

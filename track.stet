@@ -116,7 +116,7 @@ fn next_of_kind(edit rest: Instructions, kind: Kind) -> Instruction? {
 }
 
 // The bytes are borrowed, so they can't have changed since they were read with no error.
-fn next_checked(edit rest: Instructions) -> Instruction? {
+inline fn next_checked(edit rest: Instructions) -> Instruction? {
   proved require rest.is_readable()
   claim rest.is_readable()
   claim if result is some(instruction) {

@@ -95,21 +95,55 @@ proof fn good_rows_add_no_fault(all: [Instruction], bed: Int, from: Size, limit:
   if from < limit { good_rows_add_no_fault(all, bed, from, limit - 1) }
 }
 
-proof fn needles_stay(all: [Instruction], row: Int, later: Int) {
-  require row <= later, after_row(all, :shaping, row) == []
-  claim up_to_row(all, :shaping, later) == up_to_row(all, :shaping, row)
+// Whether no shaping is on a row between these two.
+spec fn is_unshaped_between(all: [Instruction], row: Int, limit: Int) -> Bool {
+  every shaping in of_kind(all, :shaping) { not (row < stated_row(shaping) < limit) }
 }
 
-// A panel whose last shaping leaves a good row goes on for ever.
-proof fn ends_without_cast_off(all: [Instruction], bed: Int, row: Size, limit: Size) {
-  require row < limit, after_row(all, :shaping, row) == [], width_of(all, row) > 0
+proof fn no_shaping_comes_sooner(all: [Instruction], row: Size, next_row: Size) {
+  require first_misordered(all) is none, row < 65_536
+  require next_row
+    == if after_row(all, :shaping, row).first() is some(next) { stated_row(next) } else { 65_536 }
+  claim row < next_row and is_unshaped_between(all, row, next_row)
+
+  each_kind_is_in_order(all, :shaping)
+  first_later_row_is_lowest(of_kind(all, :shaping), row)
+}
+
+proof fn first_later_row_is_lowest(xs: [Instruction], row: Int) {
+  require is_in_order(xs)
+
+  spec later = xs.filter(instruction => stated_row(instruction) > row)
+  claim every instruction in xs {
+    stated_row(instruction) <= row
+      or (later.size > 0 and stated_row(later[0]) <= stated_row(instruction))
+  }
+
+  if xs.size > 0 { first_later_row_is_lowest(xs[1..], row) }
+}
+
+proof fn needles_stay(all: [Instruction], row: Int, later: Int) {
+  require row <= later, is_unshaped_between(all, row, later + 1)
+  claim up_to_row(all, :shaping, later) == up_to_row(all, :shaping, row)
+  claim after_row(all, :shaping, later) == after_row(all, :shaping, row)
+}
+
+// A good row is repeated until the next shaping, so `plan` needn't visit the rows between.
+proof fn unshaped_rows_are_alike(all: [Instruction], bed: Int, row: Size, limit: Size) {
+  require row < limit, is_unshaped_between(all, row, limit), width_of(all, row) > 0
   require lowest_fault(all, bed, row) is none,
     fault_on(all, bed, row) is none,
     not is_cast_off_below(all, row)
   claim lowest_fault(all, bed, limit) is none and not is_cast_off_below(all, limit)
+  claim stitches_below(all, limit) == stitches_below(all, row) + width_of(all, row) * (limit - row)
+  claim after_row(all, :shaping, limit - 1) == after_row(all, :shaping, row)
+  claim every later in row..limit {
+    first_needle_of(all, later) == first_needle_of(all, row)
+      and last_needle_of(all, later) == last_needle_of(all, row)
+  }
 
   if row < limit - 1 {
-    ends_without_cast_off(all, bed, row, limit - 1)
+    unshaped_rows_are_alike(all, bed, row, limit - 1)
     needles_stay(all, row, limit - 1)
     needles_stay(all, row, limit - 2)
   }

@@ -6,17 +6,19 @@ import knitpack/knitting
 const garment_count = 20_000
 
 fn main() {
-  tall = Panel {
-    name: "",
-    instructions: [
-      :yarn_change(YarnChange { row: 0, carrier: 1, yarn: "" }),
-      :shaping(Shaping { row: 0, left: 2, right: 2, note: "" }),
-      :shaping(Shaping { row: 65_535, left: -2, right: -2, note: "" }),
-    ],
-  }
+  panels: List<Panel> = [
+    Panel {
+      name: "",
+      instructions: [
+        :yarn_change(YarnChange { row: 0, carrier: 1, yarn: "" }),
+        :shaping(Shaping { row: 0, left: 2, right: 2, note: "" }),
+        :shaping(Shaping { row: 65_535, left: -2, right: -2, note: "" }),
+      ],
+    },
+  ]
 
   var writer = Writer()
-  for _ in 0..garment_count { garment.write(edit writer, "", [tall]) }
+  for _ in 0..garment_count { garment.write(edit writer, "", panels) }
   bytes = writer.finish()
 
   start = Clock.monotonic()
