@@ -212,6 +212,8 @@ The format has no limit on nesting. If you walk untrusted bytes by recursion, gi
 
 ## Adding saved items
 `writer.add_saved(bytes)` takes any number of whole items, such as a finished buffer or a group's value. It adds them byte for byte where your next item would go, with nothing around them.
+
+**Keep a saved panel whole, with its header,** as below. Then a cut anywhere in it makes `finish` refuse it as `damaged`, unless no bytes are left at all. If you keep only its value, a cut between two of its items can't be noticed, and the panel may be knitted without the rest, with no error. One that loses its only chart is knitted plain. The same goes for a garment or any other group. To keep a panel that you found with a cursor, save `bytes[item.offset..item.offset + knitpack.header_size + item.value.size]`, and not `item.value`.
 ```stet
 import knit/knitpack { Writer }
 import knit/knitpack/garment { Kind, Shaping, YarnChange }

@@ -119,7 +119,7 @@ fn Writer.grow_and_put(edit self, tag: Tag, fields: u64, fields_size: FieldsSize
 
 // Adds the items in `saved`, such as a finished buffer or a group's value, byte for byte where the
 // next item would go. Damaged bytes are refused, since an item that's cut off would swallow what's
-// written after it.
+// written after it. But a cut between two items can't be seen, so save a panel with its header.
 pub fn Writer.add_saved(edit self, saved: [u8]) {
   claim (@problem is none)
     == ((old self).takes_items() and is_intact(saved) and is_within(saved, @length_limit))

@@ -1,8 +1,8 @@
 // Adds saved items to a writer.
-import knitpack { Cursor, TooLong, Writer }
-import knitpack/garment { Kind, PatternError }
+import knitpack { Cursor, TooLong, Writer, header_size }
+import knitpack/garment { Kind, PatternError, Stitch }
 import knitpack/knitting
-import ./panels { shape, yarn }
+import ./panels { chart, first_panel, shape, yarn }
 
 // A group with tag 100 that holds the leaves 7 "", 101 "hi" and 8 "x".
 const three_leaves: List<u8> = [
@@ -66,6 +66,46 @@ test "a pocket that's added twice can be knitted twice, and keeps its unfamiliar
     note = try notes.enter().first()
     expect note.tag == 901 and note.value == "finish by hand".bytes
   }
+}
+
+// Its last item is a chart, of 11 bytes.
+fn purl_panel() -> List<u8> {
+  var writer = Writer()
+  writer.open_group(Kind.panel.tag)
+  writer.put(Kind.name.tag, "p")
+  for instruction in [yarn(0, 1, "red"), shape(0, 2, 2), shape(3, -2, -2), chart(0, 1, "-")] {
+    garment.write_instruction(edit writer, instruction)
+  }
+
+  writer.close()
+  writer.finish()
+}
+
+// Adds the bytes to a garment, inside a new panel if they're only a panel's value.
+fn garment_around(saved: [u8], is_value: Bool = false) -> List<u8> {
+  var writer = Writer()
+  writer.open_group(Kind.garment.tag)
+  writer.put(Kind.name.tag, "Scarf")
+  if is_value { writer.open_group(Kind.panel.tag) }
+  writer.add_saved(saved)
+  if is_value { writer.close() }
+  writer.close()
+  writer.finish()
+}
+
+fn first_stitch(bytes: [u8]) -> Stitch? {
+  knitting.plan(first_panel(bytes), 100).rows().first()?.stitch(0)
+}
+
+test "a panel that's kept with its header is refused wherever it's cut" {
+  saved = purl_panel()
+  expect saved.size == 60 and first_stitch(garment_around(saved)) == Stitch.purl
+  for size in 1..=59 { expect garment_around(saved[..size]) fails :damaged(_) }
+}
+
+test "a panel's value that's cut between two items is knitted without the rest, as README.md warns" {
+  saved = purl_panel()
+  expect first_stitch(garment_around(saved[header_size..49], is_value: true)) == Stitch.knit
 }
 
 test "joined orders are the same as garments that were written in turn" {
