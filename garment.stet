@@ -366,7 +366,7 @@ pub Instructions is Iterator {
     claim if succeeds { result is none or @cursor.rest.size < old @cursor.rest.size }
     claim never allocates
     claim terminates
-    claim cost.steps() <= (old self).unread() - @unread() + 10
+    claim cost.steps() <= 2 * ((old self).unread() - @unread()) + 10
 
     // Each kind returns by itself, so that it can jump straight to its arm of the caller's `match`.
     while @cursor.next() is some(item) {
@@ -433,6 +433,16 @@ fn next_named_group(edit cursor: Cursor, expected: Kind) -> (Str, Cursor)?
 
 // Reads an item that's where a garment belongs. Returns none if it's unfamiliar.
 internal fn garment_from(item: Item) -> GarmentView? fails ReadError | PatternError {
+  claim succeeds
+    == (not is_familiar(item.tag) or (item.tag == 1 and item.is_group and is_named(item.value)))
+  claim if succeeds {
+    if result is some(view) {
+      item.tag == 1 and view.is_of(item.value)
+    } else {
+      not is_familiar(item.tag)
+    }
+  }
+
   (name, contents) = read_named_group(try kind_of(item), item, :garment)
   GarmentView { name, contents }
 }

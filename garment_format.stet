@@ -143,6 +143,22 @@ internal spec fn is_named_group_at(here: [u8], offset: Size, name: Str, contents
     and contents.offset + contents.rest.size == offset + header_size + stated_length(here)
 }
 
+// Whether a garment's or a panel's value begins with a good name, after any unfamiliar items.
+internal spec fn is_named(value: [u8]) -> Bool {
+  name = skip_unfamiliar(value)
+  starts_with_item(name)
+    and stated_tag(name) == 3
+    and not states_group(name)
+    and is_utf8(first_value(name))
+}
+
+// Whether this is the garment that has this value.
+internal spec fn GarmentView.is_of(self, value: [u8]) -> Bool {
+  is_named(value)
+    and @name.bytes == first_value(skip_unfamiliar(value))
+    and @contents.rest == after_first(skip_unfamiliar(value))
+}
+
 // The last few are about all that a loop over instructions has left to give.
 
 // The instructions that come before the parent's end, or before the first error.

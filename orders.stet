@@ -4,8 +4,13 @@
 
 pub module
 
-import ./garment { GarmentView, Panels, PatternError, garment_from }
-import ./knitpack { Cursor, Item, ReadError, Tag, WriteError, Writer }
+import ./garment { GarmentView, Panels, PatternError, garment_from, is_familiar, is_named }
+import ./knitpack {
+  Cursor, Item, ReadError, Tag, WriteError, Writer, after_first, first_value, starts_with_item,
+  stated_tag, states_group,
+}
+
+part orders_format
 
 must not panic
 
@@ -59,6 +64,8 @@ fn check_panels(panels: Panels) fails ReadError | PatternError {
 
 // Returns every garment in a buffer, plain or wrapped, to loop over.
 pub fn read(buffer: [u8], wrapper_tag: WrapperTag) -> Day {
+  claim result.remaining() == garments_in(buffer, wrapper_tag, false)
+  claim result.is_readable() == (buffer.size > 0 and are_garments(buffer, wrapper_tag, false))
   claim never allocates
 
   Day { wrapper_tag, is_empty: buffer.is_empty(), top_level: Cursor(buffer), wrapped: Cursor([]) }
@@ -66,12 +73,27 @@ pub fn read(buffer: [u8], wrapper_tag: WrapperTag) -> Day {
 
 pub Day is Iterator {
   fn next(edit self) -> GarmentView? fails ReadError | PatternError | OrderError {
+    spec before = (old self).remaining()
+
+    // A loop fails just if something is wrong, and passes no garment without giving it or failing.
+    claim (old self).is_readable() == (succeeds and @is_readable())
+    claim if succeeds {
+      if result is some(view) {
+        before.size > 0 and view.is_of(before[0]) and @remaining() == before[1..]
+      } else {
+        before.size == 0 and @remaining().size == 0 and @is_readable()
+      }
+    }
+
+    claim if succeeds { result is none or @unread() < (old self).unread() }
     claim never allocates
     claim terminates
 
     if @is_empty { fail OrderError.empty }
     loop {
-      decreases @top_level.rest.size + @wrapped.rest.size
+      invariant @remaining() == before and @is_readable() == (old self).is_readable()
+      invariant @unread() <= (old self).unread()
+      decreases @unread()
 
       is_wrapped = not @wrapped.rest.is_empty()
       item = try if is_wrapped { @wrapped.next() } else { @top_level.next() }

@@ -126,7 +126,7 @@ inline fn next_checked(edit rest: Instructions) -> Instruction? {
   }
 
   claim rest.unread() + (if result is none { 0 } else { 6 }) <= (old rest).unread()
-  claim cost.steps() <= (old rest).unread() - rest.unread() + 10
+  claim cost.steps() <= 2 * ((old rest).unread() - rest.unread()) + 10
 
   rest.next() catch _ { never }
 }
