@@ -152,11 +152,39 @@ internal spec fn is_named(value: [u8]) -> Bool {
     and is_utf8(first_value(name))
 }
 
+internal spec fn after_name(value: [u8]) -> [u8] {
+  name = skip_unfamiliar(value)
+  if starts_with_item(name) { after_first(name) } else { [] }
+}
+
+// Whether a loop over these panels, and one over each one's instructions, would give no error.
+internal spec fn are_panels(bytes: [u8]) -> Bool {
+  decreases bytes.size
+
+  here = skip_unfamiliar(bytes)
+  if not starts_with_item(here) { return here.size == 0 }
+  stated_tag(here) == 2
+    and states_group(here)
+    and is_named(first_value(here))
+    and are_instructions(after_name(first_value(here)))
+    and are_panels(after_first(here))
+}
+
+internal spec fn are_instructions(bytes: [u8]) -> Bool {
+  decreases bytes.size
+
+  here = skip_unfamiliar(bytes)
+  if not starts_with_item(here) { return here.size == 0 }
+  not states_group(here)
+    and has_fields(stated_tag(here), first_value(here))
+    and are_instructions(after_first(here))
+}
+
 // Whether this is the garment that has this value.
 internal spec fn GarmentView.is_of(self, value: [u8]) -> Bool {
   is_named(value)
     and @name.bytes == first_value(skip_unfamiliar(value))
-    and @contents.rest == after_first(skip_unfamiliar(value))
+    and @contents.rest == after_name(value)
 }
 
 // The last few are about all that a loop over instructions has left to give.

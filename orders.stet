@@ -4,7 +4,10 @@
 
 pub module
 
-import ./garment { GarmentView, Panels, PatternError, garment_from, is_familiar, is_named }
+import ./garment {
+  GarmentView, Instructions, Panels, PatternError, after_name, are_instructions, are_panels,
+  garment_from, is_familiar, is_named,
+}
 import ./knitpack {
   Cursor, Item, ReadError, Tag, WriteError, Writer, after_first, first_value, starts_with_item,
   stated_tag, states_group,
@@ -42,23 +45,45 @@ pub type Day {
 // would give an error or no garment. It doesn't ask whether a panel can be knitted.
 pub fn check(writer: Writer, order: [u8], wrapper_tag: WrapperTag)
     fails WriteError | ReadError | PatternError | OrderError {
+  claim succeeds == (writer.has_room_for(order) and is_good_order(order, wrapper_tag))
   claim never allocates
   claim terminates
 
   writer.check_saved(order)
 
   var has_garment = false
+  spec all = garments_in(order, wrapper_tag, false)
+  spec var done = 0
   for view in read(order, wrapper_tag) {
+    invariant 0 <= done <= all.size and _rest.remaining() == all[done..]
+    invariant have_good_panels(all[..done]) and has_garment == (done > 0)
+    invariant _rest.is_readable() == (order.size > 0 and are_garments(order, wrapper_tag, false))
+    decreases _rest.unread()
+
     check_panels(view.panels())
     has_garment = true
+    spec done += 1
   }
 
   if not has_garment { fail OrderError.no_garment }
 }
 
-fn check_panels(panels: Panels) fails ReadError | PatternError {
+// Reads the panels down to their last instruction.
+internal fn check_panels(panels: Panels) fails ReadError | PatternError {
+  claim succeeds == are_panels(panels.place().rest)
+
   for panel in copy panels {
-    for _ in panel.instructions() {}
+    invariant are_panels(_rest.place().rest) == are_panels(panels.place().rest)
+
+    check_instructions(panel.instructions())
+  }
+}
+
+fn check_instructions(instructions: Instructions) fails ReadError | PatternError {
+  claim succeeds == are_instructions(instructions.place().rest)
+
+  for _ in copy instructions {
+    invariant are_instructions(_rest.place().rest) == are_instructions(instructions.place().rest)
   }
 }
 

@@ -42,3 +42,13 @@ internal spec fn Day.is_readable(self) -> Bool {
 }
 
 internal spec fn Day.unread(self) -> Int { @wrapped.rest.size + @top_level.rest.size }
+
+// Whether reading the bytes down to their last instruction gives a garment, and no error.
+internal spec fn is_good_order(bytes: [u8], wrapper_tag: Int) -> Bool {
+  all = garments_in(bytes, wrapper_tag, false)
+  are_garments(bytes, wrapper_tag, false) and all.size > 0 and have_good_panels(all)
+}
+
+internal spec fn have_good_panels(garments: [[u8]]) -> Bool {
+  every value in garments { are_panels(after_name(value)) }
+}

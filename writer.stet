@@ -14,6 +14,7 @@ pub type Writer {
 }
   claim @size <= @buffer.size
   claim every item in @open_groups { item.offset + header_size <= @size }
+  claim every item in @open_groups { @open_groups[0].offset <= item.offset }
   claim if @leaf is some(item) { item.offset + header_size <= @size }
 
   // Nothing makes the writer forget a problem.
@@ -134,6 +135,8 @@ pub fn Writer.add_saved(edit self, saved: [u8]) {
 // Fails with a reason if the writer couldn't finish after adding these bytes, even once its open
 // items were closed.
 internal fn Writer.check_saved(self, saved: [u8]) fails WriteError {
+  claim succeeds == @has_room_for(saved)
+
   if @problem is some(problem) { fail problem }
   if @saved_problem(saved) is some(problem) { fail problem }
 
@@ -321,6 +324,16 @@ internal spec fn Writer.has_same_open_items(self, other: Writer) -> Bool {
 }
 
 internal spec fn Writer.takes_items(self) -> Bool { @problem is none and @leaf is none }
+
+// Whether `add_saved` would accept these bytes, and each open group could then be closed.
+internal spec fn Writer.has_room_for(self, saved: [u8]) -> Bool {
+  @takes_items()
+    and is_intact(saved)
+    and is_within(saved, @length_limit)
+    and every group in @open_groups {
+      @size + saved.size - group.offset - header_size <= @length_limit
+    }
+}
 
 // Whether just this item has been added since `before`, or else it was rightly refused.
 internal spec fn Writer.has_put(
