@@ -274,7 +274,7 @@ A buffer is a series of items. Numbers are little-endian, text is UTF-8, and the
 The symbols are `.` knit, `-` purl, `v` slip, `o` yarn over, and `/` and `\` for decreases that lean right and left. Other tags are yours, and `garment.read` skips them wherever they are.
 
 ## What's proved
-The claims compare the code with a description of the format, in format.stet and garment_format.stet, and of a panel's rows, in knitting_rules.stet. Rules that take several calls are in proved.stet and laws/, and proofs/ has only lemmas and saved proofs.
+The claims compare the code with a description of the format, in format.stet, garment_format.stet and orders_format.stet, and of a panel's rows, in knitting_rules.stet. Rules that take several calls are in proved.stet and laws/, and proofs/ has only lemmas and saved proofs.
 
 **Writing, and reading back**
 - Any tree of items reads back with the same tags, values and nesting, whether its leaves are written whole or in pieces. The writer accepts the tree exactly when each item is within its limit.
@@ -287,9 +287,15 @@ The claims compare the code with a description of the format, in format.stet and
 **Reading any bytes**
 - A cursor returns only the item that the next header describes, from inside its parent. It fails exactly when that header is cut off or its length overruns the parent, and ends only at the parent's end.
 - `validate` succeeds exactly when no cursor would fail at any depth, and counts the items that they'd find. It refuses a written buffer that's cut partway through a top-level item.
-- The loops over garments, panels and instructions return what the bytes hold, and refuse exactly the items they reach that are damaged, malformed, misplaced or unnamed. After an error they go on or stay as "Going on after an error" says, so a caller who stops at a repeated error always finishes.
+- The loops over garments (from `garment.read`), panels and instructions return what the bytes hold, and refuse exactly the items they reach that are damaged, malformed, misplaced or unnamed. After an error they go on or stay as "Going on after an error" says, so a caller who stops at a repeated error always finishes.
 - Putting unfamiliar items before or after whole items, at any depth, changes nothing that those loops give, apart from the offsets in errors.
 - A cursor, `validate` and the loops each give the right kind of error, with the offset of the item at fault.
+
+**A day's orders**
+- If you add to a new writer only the orders that pass `orders.check`, it finishes. Unless none passed, `orders.read` then gives all their garments, in order, and they read down to their last instruction with no error.
+- `orders.check` refuses an order exactly when the writer would refuse it or has already refused something, an open group would go over the limit, or reading it would give an error or no garment.
+- `orders.read` gives every garment in order, plain or wrapped, up to its first error. It reaches the end with no error exactly when the buffer isn't empty, and has only named garments, unfamiliar items, and wrappers that hold only those two.
+- Neither of them allocates or hangs.
 
 **Charts**
 - `Chart` accepts exactly one or more whole rows of known stitches, and keeps what it was given. Every chart is like that, including one that was read. An `unknown_stitch` error names the first unknown stitch.
@@ -314,6 +320,7 @@ Nothing notices a cut that falls exactly between two top-level items, or damage 
 - That the description of the format matches the tables above, that the default limit is the longest length that they allow, and that each stitch has the right symbol. Tests have bytes that were worked out by hand, and compare the package with plain versions in tests/.
 - That the description of rows matches "Knitting a panel". Tests have rows and refusals that were worked out by hand, and compare the package with a plain version in tests/.
 - That the proofs' own comparisons, such as the one of what's read with what was written, notice a difference.
+- Which error `orders.check` and `orders.read` give, with what offset, and how `orders.read` goes on after one. test/readme_orders.sh runs the example under "Joining a day's orders".
 - Which `WriteError` each mistake gives, and the words of each error's message.
 - Speed. test/millions.stet checks that reading five million items takes seconds at most, even when `validate` has to use its slower method (see "Speed"), and slow/longest_item.stet tries a 4 GiB item.
 - That the time to add saved items grows only with their bytes. test/large_additions.stet checks that five million items, groups nested a million deep, and a million additions to one garment or inside a million open groups take seconds at most.

@@ -15,8 +15,9 @@ import ./knitpack {
   fault_among, fault_at, first_value, header, header_reads_back, is_intact, is_within, item_bytes,
   item_count, max_length, starts_with_item, stated_tag, states_group,
 }
+import ./orders { WrapperTag, are_garments, garments_in, is_good_order }
 
-part laws/calls, laws/saved, laws/garments, laws/errors, laws/unfamiliar, laws/rows
+part laws/calls, laws/saved, laws/garments, laws/errors, laws/unfamiliar, laws/rows, laws/orders
 
 pub type Node =
   | leaf(Tag, List<u8>)
@@ -64,6 +65,11 @@ pub fn cut_trees_are_refused(before: [Node], last: Node, lost: Size) -> Bool {
   proof encoding_is_intact(before, cut)
   _ = knitpack.validate(start + cut) catch _ { return true }
   false
+}
+
+// A law calls this to claim something partway through.
+fn must_hold(fact: ProofOnly<Bool>) {
+  proved require fact
 }
 
 fn written(nodes: [Node]) -> List<u8> {

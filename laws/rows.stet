@@ -20,7 +20,7 @@ pub fn accepted_panels_knit(panel: PanelView, needles_per_side: NeedlesPerSide) 
     }
 
     row = rows.next() else return false
-    is_as_instructed(proof_only(row.number == number and row.follows(all)))
+    must_hold(proof_only(row.number == number and row.follows(all)))
     proof if number > 0 {
       accepted_rows_overlap(all, needles_per_side, plan.row_count, number)
     }
@@ -32,10 +32,6 @@ pub fn accepted_panels_knit(panel: PanelView, needles_per_side: NeedlesPerSide) 
   }
 
   rows.next() is none and stitches == plan.stitch_count
-}
-
-fn is_as_instructed(fact: ProofOnly<Bool>) {
-  proved require fact
 }
 
 // A row depends on the order within each kind, and not on how the kinds are mixed.
