@@ -325,7 +325,8 @@ Nothing notices a cut that falls exactly between two top-level items, or damage 
 - Speed. test/millions.stet checks that reading five million items takes seconds at most, even when `validate` has to use its slower method (see "Speed"), and slow/longest_item.stet tries a 4 GiB item.
 - That the time to add saved items grows only with their bytes. test/large_additions.stet checks that five million items, groups nested a million deep, and a million additions to one garment or inside a million open groups take seconds at most.
 - That the time to get rows grows with items plus rows. test/long_panels.stet checks that 65,535 rows among three million items take seconds at most, with the kinds mixed or one after another.
-- That test/tall_panels.stet plans 20,000 panels of 65,535 rows in well under a second.
+- That planning is quick, however tall the panels. test/tall_panels.stet checks that 20,000 panels of 65,535 rows take well under a second.
+- That checking, joining and reading orders is quick. test/large_days.stet checks that a million orders, or a million garments in one, take seconds at most.
 
 ## Speed
 bench/order_book.stet times a day's orders, which are 10,000 garments with 5.2 million items in 224 MB. These times are from one core of a recent Xeon, and bench/unusual.stet times tiny and unusual inputs.
