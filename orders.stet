@@ -82,9 +82,7 @@ internal fn check_panels(panels: Panels) fails ReadError | PatternError {
 fn check_instructions(instructions: Instructions) fails ReadError | PatternError {
   claim succeeds == are_instructions(instructions.place().rest)
 
-  for _ in copy instructions {
-    invariant are_instructions(_rest.place().rest) == are_instructions(instructions.place().rest)
-  }
+  for _ in copy instructions {}
 }
 
 // Returns every garment in a buffer, plain or wrapped, to loop over.

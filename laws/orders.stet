@@ -37,7 +37,6 @@ pub fn checked_orders_read_back(
   var rest = orders.read(day, wrapper_tag)
   spec var given = 0
   while rest.next() is some(view) {
-    invariant rest.is_readable() and 0 <= given <= expected.size
     invariant rest.remaining() == expected[given..]
 
     must_hold(proof_only(given < expected.size and view.is_of(expected[given])))

@@ -107,19 +107,6 @@ proof fn no_shaping_comes_sooner(all: [Instruction], row: Size, next_row: Size) 
   claim row < next_row and is_unshaped_between(all, row, next_row)
 
   each_kind_is_in_order(all, :shaping)
-  first_later_row_is_lowest(of_kind(all, :shaping), row)
-}
-
-proof fn first_later_row_is_lowest(xs: [Instruction], row: Int) {
-  require is_in_order(xs)
-
-  spec later = xs.filter(instruction => stated_row(instruction) > row)
-  claim every instruction in xs {
-    stated_row(instruction) <= row
-      or (later.size > 0 and stated_row(later[0]) <= stated_row(instruction))
-  }
-
-  if xs.size > 0 { first_later_row_is_lowest(xs[1..], row) }
 }
 
 proof fn needles_stay(all: [Instruction], row: Int, later: Int) {
@@ -145,7 +132,6 @@ proof fn unshaped_rows_are_alike(all: [Instruction], bed: Int, row: Size, limit:
   if row < limit - 1 {
     unshaped_rows_are_alike(all, bed, row, limit - 1)
     needles_stay(all, row, limit - 1)
-    needles_stay(all, row, limit - 2)
   }
 }
 
