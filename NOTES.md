@@ -16,7 +16,7 @@
 10. Getting rows allocates nothing, and its time grows with items plus rows, never their product.
 11. Saved items that I add come out byte for byte as they were saved, in order, between what I wrote before and what I write after.
 12. Adding takes time in proportion to the bytes added, however deeply they're nested and however much I've already written.
-13. Reading a day's buffer gives every garment in order, plain or wrapped, or else an error. Only a cut exactly between two top-level items goes unnoticed.
+13. Reading a day's buffer gives every garment in order, plain or wrapped, or else an error. A cut is noticed unless it falls exactly between two top-level items.
 14. If I add only orders that pass `orders.check`, and at least one, my buffer finishes, and reads back as all their garments, in order, with no error.
 15. Planning's time grows with a panel's items, and not with its rows.
 

@@ -312,9 +312,9 @@ The claims compare the code with a description of the format, in format.stet, ga
 - Making a plan and getting its rows, shapings and stitches never allocates.
 - The steps that `knitting.plan` takes are at most a fixed number for each of the panel's bytes, whatever its row numbers are. That's by Stet's model of steps, and the time is only tested.
 
-**Where the proofs stop.** They take the standard library's claims as given, such as what valid UTF-8 is. `validate` checks only that lengths fit, so a buffer that it accepts can still give a `PatternError`, or be over a writer's `length_limit`. The loops and `knitting.plan` never look inside an unfamiliar group, so they miss any damage or garments in there.
+**Where the proofs stop.** They take the standard library's claims as given, such as what valid UTF-8 is. `validate` checks only that lengths fit, so a buffer that it accepts can still give a `PatternError`, or be over a writer's `length_limit`. The loops, including `orders.read`, and `knitting.plan` never look inside an unfamiliar group, so they miss any damage or garments in there.
 
-Nothing notices a cut that falls exactly between two top-level items, or damage that leaves a good pattern. A changed bit in a tag can make a chart or a whole panel unfamiliar, so that it's skipped. Zeros read as empty items with tag 0, which are skipped too, and bytes that are added after a cut can be taken for the ones that were lost. **If your bytes can be damaged on the way, send a checksum with them.**
+Nothing notices a cut that falls exactly between two top-level items, or damage that leaves a good pattern. A changed bit in a tag can make a chart, a whole panel or a wrapper unfamiliar, so that it's skipped. Zeros read as empty items with tag 0, which are skipped too, and bytes that are added after a cut can be taken for the ones that were lost. **If your bytes can be damaged on the way, send a checksum with them.**
 
 ## What's only tested
 - That the description of the format matches the tables above, that the default limit is the longest length that they allow, and that each stitch has the right symbol. Tests have bytes that were worked out by hand, and compare the package with plain versions in tests/.
