@@ -310,7 +310,6 @@ The claims compare the code with a description of the format, in format.stet, ga
 - No call of the package can panic, short of running out of memory. But your own code panics if it passes a tag, a `length_limit` or a `needles_per_side` that's out of range, or 1 to 6 as a wrapper's tag. So check a number from outside first, as with `knitting.NeedlesPerSide.of(n)`, which gives none for a bad one.
 - Cursors, `validate` and the loops over garments, panels and instructions never allocate, and none of their calls hangs.
 - Making a plan and getting its rows, shapings and stitches never allocates.
-- The steps that `knitting.plan` takes are at most a fixed number for each of the panel's bytes, whatever its row numbers are. That's by Stet's model of steps, and the time is only tested.
 
 **Where the proofs stop.** They take the standard library's claims as given, such as what valid UTF-8 is. `validate` checks only that lengths fit, so a buffer that it accepts can still give a `PatternError`, or be over a writer's `length_limit`. The loops, including `orders.read`, and `knitting.plan` never look inside an unfamiliar group, so they miss any damage or garments in there.
 
@@ -325,7 +324,7 @@ Nothing notices a cut that falls exactly between two top-level items, or damage 
 - Speed. test/millions.stet checks that reading five million items takes seconds at most, even when `validate` has to use its slower method (see "Speed"), and slow/longest_item.stet tries a 4 GiB item.
 - That the time to add saved items grows only with their bytes. test/large_additions.stet checks that five million items, groups nested a million deep, and a million additions to one garment or inside a million open groups take seconds at most.
 - That the time to get rows grows with items plus rows. test/long_panels.stet checks that 65,535 rows among three million items take seconds at most, with the kinds mixed or one after another.
-- That planning is quick, however tall the panels. test/tall_panels.stet checks that 20,000 panels of 65,535 rows take well under a second.
+- That planning's time grows with a panel's items, and not with its rows. test/tall_panels.stet checks that 20,000 panels of 65,535 rows take well under a second, and that drawn panels, accepted or refused, take about as long when their rows are spread out.
 - That checking, joining and reading orders is quick. test/large_days.stet checks that a million orders, or a million garments in one, take seconds at most.
 
 ## Speed

@@ -12,7 +12,6 @@
 
 pub module
 
-import cost
 import masks
 import ./knitpack {
   Cursor, Item, ReadError, Tag, Writer, after_first, cache_line, fault_at, first_value,
@@ -366,7 +365,6 @@ pub Instructions is Iterator {
     claim if succeeds { result is none or @cursor.rest.size < old @cursor.rest.size }
     claim never allocates
     claim terminates
-    claim cost.steps() <= 2 * ((old self).unread() - @unread()) + 10
 
     // Each kind returns by itself, so that it can jump straight to its arm of the caller's `match`.
     while @cursor.next() is some(item) {

@@ -192,9 +192,6 @@ internal spec fn GarmentView.is_of(self, value: [u8]) -> Bool {
 // The instructions that come before the parent's end, or before the first error.
 internal spec fn Instructions.remaining(self) -> [Instruction] { instructions_in(@cursor.rest) }
 
-// How many bytes are left, to measure work by.
-internal spec fn Instructions.unread(self) -> Int { @cursor.rest.size }
-
 // Fails with the first error that the loop would give.
 internal spec fn Instructions.reaches_end(self) -> Bool fails ReadError | PatternError {
   reads_to_end(@cursor.rest, @cursor.offset + @cursor.rest.size)

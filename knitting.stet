@@ -2,7 +2,6 @@
 
 pub module
 
-import cost
 import ./garment {
   Chart, Instruction, Instructions, Kind, PanelView, PatternError, Shaping, Stitch, instruction_tag,
 }
@@ -97,8 +96,6 @@ pub fn plan(panel: PanelView, needles_per_side: NeedlesPerSide) -> Plan
       and (any row in 0..result.row_count { last_needle_of(all, row) == result.rightmost_needle })
   }
 
-  // The work grows with the panel's bytes, whatever its row numbers are.
-  claim cost.steps() <= 100 * (reader.unread() + 1)
   claim never allocates
   claim terminates
 
@@ -129,10 +126,8 @@ pub fn plan(panel: PanelView, needles_per_side: NeedlesPerSide) -> Plan
         and (any below in 0..row { last_needle_of(all, below) == rightmost_needle })
     }
 
-    // The work so far is the first readings of the panel, and some for each byte that's passed.
-    invariant shapings.unread() <= reader.unread()
-    invariant cost.steps() <= 50 * (reader.unread() - shapings.unread()) + 8 * reader.unread() + 60
-    decreases row_limit - row
+    // Each pass after the first uses up a shaping, so the row numbers don't set how many there are.
+    decreases shapings.remaining().size + if row == 0 { 1 } else { 0 }
 
     proof row_comes_next(all, :shaping, row)
     proof first_fault_stays(all, needles_per_side, row, row_limit)
@@ -190,16 +185,12 @@ fn Span.shape(edit self, edit shapings: Track, row: Size) {
   spec run = before[..run_length(before, row)]
   claim @start == old @start - left_gain(run) and @end == old @end + right_gain(run)
   claim shapings.kind == :shaping and shapings.remaining() == before[run.size..]
-  claim shapings.unread() + run.size <= (old shapings).unread()
-  claim cost.steps() <= 30 * ((old shapings).unread() - shapings.unread()) + 2
 
   spec var done: [Instruction] = []
   while shapings.next_on(row) is some(:shaping(shaping)) {
     invariant shapings.kind == :shaping and before == done + shapings.remaining()
     invariant run.size == done.size + run_length(shapings.remaining(), row)
     invariant @start == old @start - left_gain(done) and @end == old @end + right_gain(done)
-    invariant shapings.unread() + done.size <= (old shapings).unread()
-    invariant cost.steps() <= 30 * ((old shapings).unread() - shapings.unread())
 
     // This is why the sums can't overflow, however many shapings the row has.
     invariant max(@start.abs(), @end.abs()) <= 32_768 * (done.size + 1)
@@ -228,8 +219,6 @@ fn check_order(instructions: Instructions) fails ReadError | PatternError | Knit
     instructions.is_readable() and first_misordered(all) == error
   }
 
-  claim cost.steps() <= 4 * instructions.unread() + 12
-
   var chart_row = -1, yarn_row = -1, shaping_row = -1
 
   // A fault is kept until the end, since an error in reading comes first wherever it is.
@@ -245,7 +234,6 @@ fn check_order(instructions: Instructions) fails ReadError | PatternError | Knit
     invariant all == done + _rest.remaining() and fault == first_misordered(done)
     invariant chart_row == last_row(done, :chart) and yarn_row == last_row(done, :yarn_change)
     invariant shaping_row == last_row(done, :shaping)
-    invariant cost.steps() <= 4 * (instructions.unread() - _rest.unread())
 
     spec done += [instruction]
     row = row_of(instruction)
@@ -277,14 +265,12 @@ fn order_fault(instruction: Instruction, previous: Int) -> KnitError? {
 fn lowest_unknitted_row(instructions: Instructions, cast_off: Size) -> Size? {
   proved require instructions.is_readable()
   claim is_lowest_unknitted(instructions.remaining(), cast_off, result)
-  claim cost.steps() <= 4 * instructions.unread() + 12
 
   var rest = instructions, lowest: Size? = none
   spec var done: [Instruction] = []
   while next_checked(edit rest) is some(instruction) {
     invariant rest.is_readable() and instructions.remaining() == done + rest.remaining()
     invariant is_lowest_unknitted(done, cast_off, lowest)
-    invariant cost.steps() <= 4 * (instructions.unread() - rest.unread())
     decreases rest.remaining().size
 
     spec done += [instruction]

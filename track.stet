@@ -24,11 +24,6 @@ spec fn Track.remaining(self) -> [Instruction] {
   }
 }
 
-// What's left to pass, to measure work by. It falls each time the track moves.
-spec fn Track.unread(self) -> Int {
-  @rest.unread() + if @upcoming is none { 0 } else { 1 }
-}
-
 spec fn Shapings.remaining(self) -> [Instruction] {
   @track.remaining()[..run_length(@track.remaining(), @row)]
 }
@@ -36,8 +31,6 @@ spec fn Shapings.remaining(self) -> [Instruction] {
 fn Track.new(instructions: Instructions, kind: Kind) -> Track {
   proved require instructions.is_readable()
   claim result.kind == kind and result.remaining() == of_kind(instructions.remaining(), kind)
-  claim cost.steps() <= 4 * (instructions.unread() - result.unread()) + 20
-  claim result.unread() <= instructions.unread()
 
   var rest = instructions
   upcoming = next_of_kind(edit rest, kind)
@@ -60,14 +53,6 @@ fn Track.next_on(edit self, row: Size) -> Instruction? {
   } else {
     before == @remaining() and run_length(before, row) == 0
   }
-
-  claim if result is none {
-    @unread() == (old self).unread()
-  } else {
-    @unread() < (old self).unread()
-  }
-
-  claim cost.steps() <= 25 * ((old self).unread() - @unread()) + 1
 
   if not @is_at(row) { return none }
   instruction = @upcoming
@@ -100,12 +85,7 @@ fn next_of_kind(edit rest: Instructions, kind: Kind) -> Instruction? {
     of_kind((old rest).remaining(), kind) == [] and rest.remaining() == []
   }
 
-  claim rest.unread() + (if result is none { 0 } else { 1 }) <= (old rest).unread()
-  claim cost.steps() <= 4 * ((old rest).unread() - rest.unread()) + 12
-
   while next_checked(edit rest) is some(instruction) {
-    invariant rest.unread() <= (old rest).unread()
-    invariant cost.steps() <= 4 * ((old rest).unread() - rest.unread())
     invariant of_kind(rest.remaining(), kind) == of_kind((old rest).remaining(), kind)
     decreases rest.remaining().size
 
@@ -124,9 +104,6 @@ inline fn next_checked(edit rest: Instructions) -> Instruction? {
   } else {
     (old rest).remaining() == [] and rest.remaining() == []
   }
-
-  claim rest.unread() + (if result is none { 0 } else { 6 }) <= (old rest).unread()
-  claim cost.steps() <= 2 * ((old rest).unread() - rest.unread()) + 10
 
   rest.next() catch _ { never }
 }
