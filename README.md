@@ -74,7 +74,7 @@ First comes the first `ReadError` or `PatternError` that the loop over its instr
 | | `negative_width` | A row has fewer than no stitches. |
 | | `off_the_bed` | A knitted row reaches off the bed. |
 | | `no_shared_needle` | A knitted row shares no needle with the row before, so the fabric would drop. |
-| | `never_knitted` | A chart or yarn change is on the cast-off row, or any instruction is after it. |
+| | `never_knitted` | A chart or yarn change is on the cast-off row, or any instruction is after it. That includes a shaping that takes stitches away. |
 | Last | `never_cast_off` | There's no cast-off. |
 
 ## Reading instructions
@@ -174,6 +174,8 @@ Add the orders at the top level, as here. If none passed, the day's buffer is em
 | `PatternError`: `misplaced` | A wrapper is directly inside a wrapper. | Goes on after the inner one, and all that's in it. |
 | `OrderError`: `empty` | The buffer has no bytes. | Gives the same error, and so does every later call. |
 
+Inside a garment or panel, an item with the wrapper's tag is skipped like any unfamiliar item.
+
 ## Items of your own
 ```stet
 import knit/knitpack { Cursor, Writer }
@@ -271,7 +273,7 @@ A buffer is a series of items. Numbers are little-endian, text is UTF-8, and the
 | 5 | yarn change | Row u16, carrier u8, then the yarn's name |
 | 6 | shaping | Row u16, stitches gained on the left i16 and on the right i16, then a note |
 
-The symbols are `.` knit, `-` purl, `v` slip, `o` yarn over, and `/` and `\` for decreases that lean right and left. Other tags are yours, and `garment.read` skips them wherever they are.
+The symbols are `.` knit, `-` purl, `v` slip, `o` yarn over, and `/` and `\` for decreases that lean right and left. A chart needs one or more whole rows, and one with an unknown stitch is refused. Other tags are yours, and `garment.read` skips them wherever they are.
 
 ## What's proved
 The claims compare the code with a description of the format, in format.stet, garment_format.stet and orders_format.stet, and of a panel's rows, in knitting_rules.stet. Rules that take several calls are in proved.stet and laws/, and proofs/ has only lemmas and saved proofs.
@@ -313,7 +315,7 @@ The claims compare the code with a description of the format, in format.stet, ga
 
 **Where the proofs stop.** They take the standard library's claims as given, such as what valid UTF-8 is. `validate` checks only that lengths fit, so a buffer that it accepts can still give a `PatternError`, or be over a writer's `length_limit`. The loops, including `orders.read`, and `knitting.plan` never look inside an unfamiliar group, so they miss any damage or garments in there.
 
-Nothing notices a cut that falls exactly between two top-level items, or damage that leaves a good pattern. A changed bit in a tag can make a chart, a whole panel or a wrapper unfamiliar, so that it's skipped. Zeros read as empty items with tag 0, which are skipped too, and bytes that are added after a cut can be taken for the ones that were lost. **If your bytes can be damaged on the way, send a checksum with them.**
+Nothing notices a cut that falls exactly between two top-level items, or damage that leaves a good pattern. A changed bit in a tag can make a chart, a whole panel or a wrapper unfamiliar, so that it's skipped. Each six zeros read as an empty leaf with tag 0, which is skipped too. But if your wrapper's tag is 0, `orders.read` refuses that leaf as `malformed`, at the top level or directly inside a wrapper. Bytes that are added after a cut can be taken for the ones that were lost. **If your bytes can be damaged on the way, send a checksum with them.**
 
 ## What's only tested
 - That the description of the format matches the tables above, that the default limit is the longest length that they allow, and that each stitch has the right symbol. Tests have bytes that were worked out by hand, and compare the package with plain versions in tests/.
