@@ -122,6 +122,15 @@ test "an item may reach the limit, but not pass it" {
   }
 }
 
+test "a writer keeps its limit after it finishes" {
+  var writer = Writer(length_limit: 10)
+  writer.put(7, [0; 10])
+  expect writer.finish().size == 16
+
+  writer.put(7, [0; 11])
+  expect writer.finish() fails :too_long(TooLong { tag: 7, length: 11, limit: 10 })
+}
+
 test "calls in the wrong order are refused, and the first mistake is the one reported" {
   var closer = Writer()
   closer.close()
@@ -151,6 +160,12 @@ test "validate finds a child that overruns its parent but not the buffer" {
   bytes[8] = 8  // The leaf now seems to end just where the buffer does.
   expect Cursor(bytes).count() == 2
   expect validate(bytes) fails :overrun(6)
+}
+
+test "validate checks a parent's items before it enters any" {
+  bytes: List<u8> = [0x01, 0x80, 0x01, 0, 0, 0, 0x09, 0x09]
+  expect validate(bytes) fails :cut_off(7)
+  expect validate(bytes[..7]) fails :cut_off(6)
 }
 
 test "nesting can be far deeper than a call stack" {

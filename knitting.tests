@@ -1,4 +1,6 @@
-import ./tests/panels { chart, first_panel, shape, slanted_swatch, written, written_with, yarn }
+import ./tests/panels {
+  chart, first_panel, purl_swatch, shape, slanted_swatch, written, written_with, yarn,
+}
 
 // Returns the row count, the stitch total, and the leftmost and rightmost needles.
 fn measure(instructions: [Instruction], bed: NeedlesPerSide = 100) -> (Int, Int, Int, Int) {
@@ -199,6 +201,23 @@ test "the rows stay ended, and can be asked for again" {
     expect (row.number, row.first_needle, row.last_needle) == (0, -3, 2)
     expect rows.next() is none and rows.next() is none
   }
+}
+
+test "a copy of the rows keeps its place" {
+  bytes = written(purl_swatch())
+  var original = plan(first_panel(bytes), 100).rows()
+  expect original.next()?.number == 0
+
+  var copied = copy original
+  for number in [1, 2] { expect original.next()?.number == number }
+  expect original.next() is none
+
+  for number in [1, 2] {
+    row = try copied.next()
+    expect row.number == number and row.yarn == "red" and row.stitch(0) == Stitch.purl
+  }
+
+  expect copied.next() is none
 }
 
 test "damage comes first, and doesn't stop the next panel's rows" {

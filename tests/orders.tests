@@ -1,10 +1,12 @@
 // Joins orders into a day's buffer, and reads it.
-import knitpack { ReadError, TooLong, WriteError, Writer }
-import knitpack/garment { PatternError }
+import knitpack { Length, ReadError, TooLong, WriteError, Writer }
+import knitpack/garment { PatternError, Stitch }
+import knitpack/knitting { KnitError }
 import knitpack/orders { OrderError, WrapperTag }
 import ./days {
   Reading, garment_with, group, join, leaf, my_tag, panel, passes_check, plain, read_day, wrapped,
 }
+import ./panels { purl_panel }
 
 test "every order is read, plain or wrapped, wherever an unfamiliar item is" {
   place: Int? = each(none, 0, 1, 2, 3)
@@ -78,6 +80,15 @@ test "any tag but the machine's can be a wrapper's" {
   expect orders.read(day, tag).map(view => view.name) == ["B"]
 }
 
+test "zeros after an order are skipped, unless the wrapper's tag is 0" {
+  day = plain("A") + [0, 0, 0, 0, 0, 0]
+  expect read_day(day) == Reading { names: ["A"] }
+
+  var rest = orders.read(day, 0)
+  expect rest.next()?.name == "A"
+  expect rest.next() fails PatternError.malformed(13)
+}
+
 test "the plain loop over garments still skips a wrapper" {
   day = concat([plain("A"), wrapped(plain("B")), plain("C")])
   expect garment.read(day).map(view => view.name) == ["A", "C"]
@@ -124,6 +135,20 @@ test "an order is refused if it would take an open group over the limit" {
   })
 }
 
+test "the outermost open group is the one that's named" {
+  limit: Length = each(25, 31, 32)
+  var writer = Writer(limit)
+  writer.open_group(200)
+  writer.open_group(201)
+  writer.add_saved(plain("A"))
+  if limit == 32 {
+    expect passes_check(writer, plain("B"))
+  } else {
+    too_long = TooLong { tag: 200, length: 32, limit }
+    expect orders.check(writer, plain("B"), my_tag) fails WriteError.too_long(too_long)
+  }
+}
+
 const nameless: List<u8> = [0x01, 0x80, 0, 0, 0, 0]
 
 test "an order that can't be read to its end, or has no garment, is refused" {
@@ -164,4 +189,21 @@ test "a day's bad orders are left out, and the rest are read" {
   (day, left_out) = join(sent, 100)
   expect read_day(day) == Reading { names: ["A", "C", "D"] }
   expect left_out == [1, 2, 3] and day.size == 45
+}
+
+test "a joined order gives its stitches, after one whose panel can't be knitted" {
+  sent = [garment_with("A", panel([])), wrapped(garment_with("B", purl_panel()))]
+  (day, left_out) = join(sent, knitpack.max_length)
+  expect left_out == [] and read_day(day) == Reading { names: ["A", "B"] }
+
+  panels = orders.read(day, my_tag).list().flat_map(view => view.panels().list())
+  expect panels.size == 2
+  expect knitting.plan(panels[0], 100) fails KnitError.nothing_cast_on(0)
+
+  rows = knitting.plan(panels[1], 100).rows().list()
+  expect rows.map(row => row.number) == [0, 1, 2]
+  for row in rows {
+    expect (row.first_needle, row.last_needle) == (-2, 1)
+    for needle in -2..=1 { expect row.stitch(needle) == Stitch.purl }
+  }
 }

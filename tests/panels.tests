@@ -25,6 +25,20 @@ pub fn slanted_swatch() -> List<Instruction> {
   ]
 }
 
+pub fn purl_swatch() -> List<Instruction> {
+  [yarn(0, 1, "red"), shape(0, 2, 2), shape(3, -2, -2), chart(0, 1, "-")]
+}
+
+// Its last item is a chart, of 11 bytes.
+pub fn purl_panel() -> List<u8> {
+  var writer = Writer()
+  writer.open_group(Kind.panel.tag)
+  writer.put(Kind.name.tag, "p")
+  for instruction in purl_swatch() { garment.write_instruction(edit writer, instruction) }
+  writer.close()
+  writer.finish()
+}
+
 // Writes a garment with one panel, and calls `insert` after each instruction with its index.
 pub fn written_with(instructions: [Instruction], insert: fn(edit Writer, Int)) -> List<u8> {
   var writer = Writer()

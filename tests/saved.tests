@@ -1,8 +1,8 @@
 // Adds saved items to a writer.
 import knitpack { Cursor, TooLong, Writer, header_size }
-import knitpack/garment { Kind, PatternError, Stitch }
+import knitpack/garment { Kind, Panel, PatternError, Stitch }
 import knitpack/knitting
-import ./panels { chart, first_panel, shape, yarn }
+import ./panels { first_panel, purl_panel, purl_swatch, shape, yarn }
 
 // A group with tag 100 that holds the leaves 7 "", 101 "hi" and 8 "x".
 const three_leaves: List<u8> = [
@@ -68,19 +68,6 @@ test "a pocket that's added twice can be knitted twice, and keeps its unfamiliar
   }
 }
 
-// Its last item is a chart, of 11 bytes.
-fn purl_panel() -> List<u8> {
-  var writer = Writer()
-  writer.open_group(Kind.panel.tag)
-  writer.put(Kind.name.tag, "p")
-  for instruction in [yarn(0, 1, "red"), shape(0, 2, 2), shape(3, -2, -2), chart(0, 1, "-")] {
-    garment.write_instruction(edit writer, instruction)
-  }
-
-  writer.close()
-  writer.finish()
-}
-
 // Adds the bytes to a garment, inside a new panel if they're only a panel's value.
 fn garment_around(saved: [u8], is_value: Bool = false) -> List<u8> {
   var writer = Writer()
@@ -101,6 +88,26 @@ test "a panel that's kept with its header is refused wherever it's cut" {
   saved = purl_panel()
   expect saved.size == 60 and first_stitch(garment_around(saved)) == Stitch.purl
   for size in 1..=59 { expect garment_around(saved[..size]) fails :damaged(_) }
+}
+
+test "a panel that a cursor found is saved whole, as README.md shows" {
+  panels = [Panel { name: "p", instructions: purl_swatch() }]
+  var writer = Writer()
+  garment.write(edit writer, "B", panels)
+  bytes = writer.finish()
+
+  item = try (try Cursor(bytes).first()).enter().first_where(item => item.tag == Kind.panel.tag)
+  saved = bytes[item.offset..item.offset + header_size + item.value.size]
+  expect item.offset == 13 and saved.size == 60
+
+  writer.open_group(Kind.garment.tag)
+  writer.put(Kind.name.tag, "C")
+  writer.add_saved(saved)
+  writer.close()
+  added = writer.finish()
+
+  garment.write(edit writer, "C", panels)
+  expect writer.finish() == added and added.size == 73
 }
 
 test "a panel's value that's cut between two items is knitted without the rest, as README.md warns" {
