@@ -1,11 +1,11 @@
-fn written(instruction: Instruction) -> List<u8> {
+fn instruction_leaf(instruction: Instruction) -> List<u8> {
   var writer = Writer()
   write_instruction(edit writer, instruction)
   writer.finish()
 }
 
 fn expect_layout(instruction: Instruction, bytes: [u8]) {
-  expect written(instruction) == bytes
+  expect instruction_leaf(instruction) == bytes
   expect Instructions { cursor: Cursor(bytes) }.list() == [instruction]
 }
 
@@ -237,11 +237,12 @@ test "the loop over instructions goes on after a refused item" {
     ([3, 0, 0, 0, 0, 0], "misplaced 0"),
   )
 
-  expect instruction_answers(4, bad + written(:shaping(cuff))) == [error, "cuff", "end", "end"]
+  expect instruction_answers(4, bad + instruction_leaf(:shaping(cuff)))
+    == [error, "cuff", "end", "end"]
 }
 
 test "the loop over instructions stays at damage, even after an unfamiliar item" {
-  good = written(:shaping(cuff))
+  good = instruction_leaf(:shaping(cuff))
   start = good + [9, 0, 0, 0, 0, 0]
   expect instruction_answers(3, start + [6, 0]) == ["cuff", "cut off 22", "cut off 22"]
   expect instruction_answers(3, start + [9, 0, 17, 0, 0, 0] + good)

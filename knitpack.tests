@@ -1,3 +1,5 @@
+import ./tests/helpers/items { nest }
+
 // A group with tag 1 that holds the leaf 2, "hi", and then an empty leaf with the tag 0x1234.
 const sample: List<u8> = [
   1, 0x80, 8, 0, 0, 0,
@@ -168,13 +170,7 @@ test "validate checks a parent's items before it enters any" {
   expect validate(bytes[..7]) fails :cut_off(6)
 }
 
-test "nesting can be far deeper than a call stack" {
-  depth = 200_000
-  var writer = Writer()
-  for _ in 0..depth { writer.open_group(1) }
-  for _ in 0..depth { writer.close() }
-  expect validate(writer.finish()) == depth
-}
+test "nesting can be far deeper than a call stack" { expect validate(nest(200_000)) == 200_000 }
 
 test "each error's message says what went wrong, and where" {
   expect "{ReadError.cut_off(7)}" == "the header of the item at byte 7 is cut off"

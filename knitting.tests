@@ -1,10 +1,10 @@
-import ./tests/panels {
-  chart, first_panel, purl_swatch, shape, slanted_swatch, written, written_with, yarn,
+import ./tests/helpers/panels {
+  chart, first_panel, purl_swatch, shape, slanted_swatch, swatch_bytes, swatch_bytes_with, yarn,
 }
 
 // Returns the row count, the stitch total, and the leftmost and rightmost needles.
 fn measure(instructions: [Instruction], bed: NeedlesPerSide = 100) -> (Int, Int, Int, Int) {
-  bytes = written(instructions)
+  bytes = swatch_bytes(instructions)
   found = plan(first_panel(bytes), bed)
   (found.row_count, found.stitch_count, found.leftmost_needle, found.rightmost_needle)
 }
@@ -17,7 +17,7 @@ fn cast_on_and(instructions: [Instruction]) -> List<Instruction> {
 test "a panel is measured before its first row" {
   expect measure(slanted_swatch()) == (5, 25, -2, 3)
 
-  bytes = written(slanted_swatch())
+  bytes = swatch_bytes(slanted_swatch())
   expect plan(first_panel(bytes), 100).cast_off().list()
     == [Shaping { row: 5, left: -1, right: -4, note: "cast off" }]
 }
@@ -120,7 +120,7 @@ test "of two faults in the order, the first that was written is given" {
 }
 
 test "an error in reading comes before an earlier fault in the order" {
-  bytes = written_with([yarn(1), yarn(0)], (edit writer, index) => {
+  bytes = swatch_bytes_with([yarn(1), yarn(0)], (edit writer, index) => {
     if index == 1 { writer.put(Kind.name.tag, "again") }
   })
 
@@ -142,7 +142,7 @@ fn describe(panel: PanelView) -> List<Text> {
 }
 
 fn rows_of(instructions: [Instruction]) -> List<Text> {
-  bytes = written(instructions)
+  bytes = swatch_bytes(instructions)
   describe(first_panel(bytes))
 }
 
@@ -157,14 +157,14 @@ const slanted_rows: List<Text> = [
 expect rows_of(slanted_swatch()) == slanted_rows
 
 test "a row has no stitch on a needle outside it" {
-  bytes = written(slanted_swatch())
+  bytes = swatch_bytes(slanted_swatch())
   row = try plan(first_panel(bytes), 100).rows().get(3)
   for needle in [-2, 4, Int.min_value(), Int.max_value()] { expect row.stitch(needle) is none }
 }
 
 test "the rows are the same however the kinds are mixed, and with unfamiliar items among them" {
   swatch = slanted_swatch()
-  bytes = written_with([1, 3, 5, 2, 0, 4].map(index => swatch[index]), (edit writer, _) => {
+  bytes = swatch_bytes_with([1, 3, 5, 2, 0, 4].map(index => swatch[index]), (edit writer, _) => {
     writer.open_group(100)
     garment.write_instruction(edit writer, shape(1, 9, 9, "decoy"))
     writer.close()
@@ -193,7 +193,7 @@ test "a chart starts from its first row and repeats up, until the next one" {
 }
 
 test "the rows stay ended, and can be asked for again" {
-  bytes = written([yarn(0), shape(0, 3, 3), shape(1, -3, -3)])
+  bytes = swatch_bytes([yarn(0), shape(0, 3, 3), shape(1, -3, -3)])
   found = plan(first_panel(bytes), 3)
   for _ in 0..2 {
     var rows = found.rows()
@@ -204,7 +204,7 @@ test "the rows stay ended, and can be asked for again" {
 }
 
 test "a copy of the rows keeps its place" {
-  bytes = written(purl_swatch())
+  bytes = swatch_bytes(purl_swatch())
   var original = plan(first_panel(bytes), 100).rows()
   expect original.next()?.number == 0
 

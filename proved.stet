@@ -50,7 +50,7 @@ pub fn validate_agrees_with_cursors(bytes: [u8]) -> Bool {
 pub fn count_written(nodes: [Node]) -> Size {
   claim if all_fit(nodes, max_length) { succeeds and result == node_count(nodes) }
 
-  bytes = written(nodes)
+  bytes = write_trees(nodes)
   proof encoding_is_intact(nodes, [])
   knitpack.validate(bytes)
 }
@@ -59,7 +59,7 @@ pub fn count_written(nodes: [Node]) -> Size {
 pub fn cut_trees_are_refused(before: [Node], last: Node, lost: Size) -> Bool {
   claim result
 
-  (start, item) = (written(before), written([last])) catch _ { return true }
+  (start, item) = (write_trees(before), write_trees([last])) catch _ { return true }
   if lost == 0 or lost >= item.size { return true }
   cut = item[..item.size - lost]
   proof encoding_is_intact(before, cut)
@@ -72,7 +72,7 @@ fn must_hold(fact: ProofOnly<Bool>) {
   proved require fact
 }
 
-fn written(nodes: [Node]) -> List<u8> {
+fn write_trees(nodes: [Node]) -> List<u8> {
   claim succeeds == all_fit(nodes, max_length)
   claim if succeeds { result == encoding(nodes) }
 

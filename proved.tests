@@ -66,18 +66,18 @@ test "give_the_same tells these buffers apart, and overlooks only unfamiliar ite
   ]
 
   for at, items in contents {
-    plain = written([:group(1, [name, :group(2, items)])])
+    plain = write_trees([:group(1, [name, :group(2, items)])])
     for other, other_items in contents {
       panel: Node = :group(2, other_items.flat_map(item => [unfamiliar, item]))
-      padded = written([unfamiliar, :group(1, [unfamiliar, name, panel, unfamiliar])])
+      padded = write_trees([unfamiliar, :group(1, [unfamiliar, name, panel, unfamiliar])])
       expect unfamiliar_items_change_nothing(plain, padded, 6) == (other == at)
     }
   }
 
   expect not unfamiliar_items_change_nothing([1], [1, 0x80, 1, 0, 0, 0], 1)
   expect not unfamiliar_items_change_nothing(
-    written([:group(1, [name])]),
-    written([:group(1, [:leaf(3, [])])]),
+    write_trees([:group(1, [name])]),
+    write_trees([:group(1, [:leaf(3, [])])]),
     1,
   )
 }

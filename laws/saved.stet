@@ -20,7 +20,7 @@ pub fn saved_trees_read_back(
   proof trees_join(earlier + saved, later, limit)
   proof fit_the_format(saved, limit)
   proof fit_the_format(all, limit)
-  bytes = written(saved)
+  bytes = write_trees(saved)
   proof encoding_is_intact(saved, [])
   proof encoding_is_within(saved, limit)
 

@@ -3,6 +3,7 @@ import knitpack { Cursor, Item, Tag, WriteError, Writer }
 import knitpack/garment {
   Chart, ChartError, Instruction, PatternError, Shaping, Stitch, YarnChange,
 }
+import ./helpers/panels { first_panel, swatch_bytes_by }
 
 fn plain_stitch(symbol: u8) -> Stitch? { Stitch.all.first_where(stitch => stitch.symbol == symbol) }
 
@@ -69,25 +70,16 @@ fn plain_fields(tag: Tag, value: [u8]) -> Instruction? {
 
 // Reads a panel that has these items. It goes on after each refusal, as a caller may.
 fn expect_same_reading(items: [(Tag, Bool, List<u8>)]) {
-  var writer = Writer()
-  for tag in [1, 2] {
-    writer.open_group(tag)
-    writer.put(3, "name")
-  }
+  bytes = swatch_bytes_by((edit writer) => {
+    for (tag, is_group, value) in items {
+      if is_group { writer.open_group(tag) }
+      writer.put(tag, value)
+      if is_group { writer.close() }
+    }
+  })
 
-  for (tag, is_group, value) in items {
-    if is_group { writer.open_group(tag) }
-    writer.put(tag, value)
-    if is_group { writer.close() }
-  }
-
-  writer.close()
-  writer.close()
-  bytes = writer.finish()
-
-  panel = garment.read(bytes).first()?.panels().first() else panic("the panel is missing")
   group = Cursor(bytes).first()?.enter().last() else panic("the panel is missing")
-  var instructions = panel.instructions(), cursor = group.enter()
+  var instructions = first_panel(bytes).instructions(), cursor = group.enter()
   _ = cursor.next()  // This is the panel's name.
   for item in copy cursor {
     plain = plain_read(item) catch PatternError(error) {

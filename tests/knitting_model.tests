@@ -3,7 +3,7 @@
 import random { Rng }
 import knitpack/garment { Chart, Instruction, Shaping, Stitch, YarnChange }
 import knitpack/knitting { KnitError, NeedlesPerSide }
-import ./panels { chart, first_panel, shape, written_with, yarn }
+import ./helpers/panels { chart, first_panel, shape, swatch_bytes_with, yarn }
 
 const last_row = 12  // No panel here has an instruction above this row.
 
@@ -85,7 +85,7 @@ fn plain_check(all: [Instruction], bed: Int) -> Size fails KnitError {
 }
 
 fn expect_same_rows(all: [Instruction], bed: NeedlesPerSide) {
-  bytes = written_with(all, (edit writer, index) => {
+  bytes = swatch_bytes_with(all, (edit writer, index) => {
     if index % 3 == 0 { writer.put(7, [0; 6]) }
   })
 

@@ -3,10 +3,11 @@ import knitpack { Length, ReadError, TooLong, WriteError, Writer }
 import knitpack/garment { PatternError, Stitch }
 import knitpack/knitting { KnitError }
 import knitpack/orders { OrderError, WrapperTag }
-import ./days {
-  Reading, garment_with, group, join, leaf, my_tag, panel, passes_check, plain, read_day, wrapped,
+import ./helpers/days {
+  Reading, garment_with, join, my_tag, panel, passes_check, plain, read_day, wrapped,
 }
-import ./panels { purl_panel }
+import ./helpers/items { group, leaf }
+import ./helpers/panels { purl_panel }
 
 test "every order is read, plain or wrapped, wherever an unfamiliar item is" {
   place: Int? = each(none, 0, 1, 2, 3)

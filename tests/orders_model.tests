@@ -3,9 +3,10 @@ import knitpack { Writer }
 import random { Rng }
 import knitpack/garment { PatternError }
 import knitpack/orders
-import ./days {
-  Reading, garment_with, group, join, leaf, my_tag, panel, passes_check, read_day, wrapped,
+import ./helpers/days {
+  Reading, garment_with, join, my_tag, panel, passes_check, read_day, wrapped,
 }
+import ./helpers/items { group, leaf }
 
 type Piece =
   | garment(Text)

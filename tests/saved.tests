@@ -2,7 +2,8 @@
 import knitpack { Cursor, TooLong, Writer, header_size }
 import knitpack/garment { Kind, Panel, PatternError, Stitch }
 import knitpack/knitting
-import ./panels { first_panel, purl_panel, purl_swatch, shape, yarn }
+import ./helpers/days { plain }
+import ./helpers/panels { first_panel, pocket, purl_panel, purl_swatch }
 
 // A group with tag 100 that holds the leaves 7 "", 101 "hi" and 8 "x".
 const three_leaves: List<u8> = [
@@ -11,26 +12,6 @@ const three_leaves: List<u8> = [
   0x65, 0, 2, 0, 0, 0, 0x68, 0x69,
   0x08, 0, 1, 0, 0, 0, 0x78,
 ]
-
-fn pocket() -> List<u8> {
-  var writer = Writer()
-  writer.open_group(Kind.panel.tag)
-  writer.put(Kind.name.tag, "pocket")
-  garment.write_instruction(edit writer, yarn(0, 1, "red"))
-  garment.write_instruction(edit writer, shape(0, 2, 2))
-  writer.open_group(900)
-  writer.put(901, "finish by hand")
-  writer.close()
-  garment.write_instruction(edit writer, shape(3, -2, -2))
-  writer.close()
-  writer.finish()
-}
-
-fn garments_named(names: [Str]) -> List<u8> {
-  var writer = Writer()
-  for name in names { garment.write(edit writer, name, []) }
-  writer.finish()
-}
 
 test "saved items go between the items before and after them" {
   var writer = Writer()
@@ -118,11 +99,14 @@ test "a panel's value that's cut between two items is knitted without the rest, 
 test "joined orders are the same as garments that were written in turn" {
   var writer = Writer()
   garment.write(edit writer, "C", [])
-  writer.add_saved(garments_named(["A", "B"]))
+  writer.add_saved(plain("A") + plain("B"))
   garment.write(edit writer, "D", [])
   bytes = writer.finish()
   expect garment.read(bytes).map(view => view.name) == ["C", "A", "B", "D"]
-  expect bytes == garments_named(["C", "A", "B", "D"])
+
+  var in_turn = Writer()
+  for name in ["C", "A", "B", "D"] { garment.write(edit in_turn, name, []) }
+  expect bytes == in_turn.finish()
 }
 
 test "a group is copied by adding its value" {

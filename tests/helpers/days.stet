@@ -1,19 +1,12 @@
 // Short ways to write orders and to read a day's buffer in a test.
-import knitpack { Length, Tag, Writer }
+import knitpack { Length, Writer }
 import knitpack/garment
 import knitpack/orders
+import ./items { group, leaf }
 
 pub const my_tag = 100
 
-pub fn leaf(tag: Tag, value: [u8]) -> List<u8> { item(u16(tag), value) }
-
-// The value needn't be whole items.
-pub fn group(tag: Tag, value: [u8]) -> List<u8> { item(u16(tag + 0x8000), value) }
-
-fn item(word: u16, value: [u8]) -> List<u8> {
-  concat([word.le_bytes(), u32(value.size).le_bytes(), value])
-}
-
+// Returns a garment that has no panels and no wrapper.
 pub fn plain(name: Str) -> List<u8> {
   var writer = Writer()
   garment.write(edit writer, name, [])

@@ -1,6 +1,6 @@
 // Short ways to write a panel in a test.
 import knitpack { Writer }
-import knitpack/garment { Chart, Instruction, Kind, Panel, PanelView, Shaping, YarnChange }
+import knitpack/garment { Chart, Instruction, Kind, PanelView, Shaping, YarnChange }
 
 pub fn shape(row: u16, left: i16, right: i16, note: Str = "") -> Instruction {
   :shaping(Shaping { row, left, right, note })
@@ -29,7 +29,7 @@ pub fn purl_swatch() -> List<Instruction> {
   [yarn(0, 1, "red"), shape(0, 2, 2), shape(3, -2, -2), chart(0, 1, "-")]
 }
 
-// Its last item is a chart, of 11 bytes.
+// Returns a saved panel whose last item is a chart, of 11 bytes.
 pub fn purl_panel() -> List<u8> {
   var writer = Writer()
   writer.open_group(Kind.panel.tag)
@@ -39,26 +39,48 @@ pub fn purl_panel() -> List<u8> {
   writer.finish()
 }
 
-// Writes a garment with one panel, and calls `insert` after each instruction with its index.
-pub fn written_with(instructions: [Instruction], insert: fn(edit Writer, Int)) -> List<u8> {
+// Returns a saved panel that has an unfamiliar group among its instructions.
+pub fn pocket() -> List<u8> {
+  var writer = Writer()
+  writer.open_group(Kind.panel.tag)
+  writer.put(Kind.name.tag, "pocket")
+  garment.write_instruction(edit writer, yarn(0, 1, "red"))
+  garment.write_instruction(edit writer, shape(0, 2, 2))
+  writer.open_group(900)
+  writer.put(901, "finish by hand")
+  writer.close()
+  garment.write_instruction(edit writer, shape(3, -2, -2))
+  writer.close()
+  writer.finish()
+}
+
+// Returns a garment whose one panel has these instructions.
+pub fn swatch_bytes(instructions: [Instruction]) -> List<u8> {
+  swatch_bytes_with(instructions, (edit _, _) => {})
+}
+
+// Does the same, and calls `insert` after each instruction with its index.
+pub fn swatch_bytes_with(instructions: [Instruction], insert: fn(edit Writer, Int)) -> List<u8> {
+  swatch_bytes_by((edit writer) => {
+    for index, instruction in instructions {
+      garment.write_instruction(edit writer, instruction)
+      insert(edit writer, index)
+    }
+  })
+}
+
+// Returns a garment with one panel, in which `fill` writes all that follows the name.
+pub fn swatch_bytes_by<E>(fill: fn(edit Writer) fails E) -> List<u8> {
   var writer = Writer()
   for kind in [Kind.garment, Kind.panel] {
     writer.open_group(kind.tag)
     writer.put(Kind.name.tag, "swatch")
   }
 
-  for index, instruction in instructions {
-    garment.write_instruction(edit writer, instruction)
-    insert(edit writer, index)
-  }
-
+  fill(edit writer)
   writer.close()
   writer.close()
   writer.finish()
-}
-
-pub fn written(instructions: [Instruction]) -> List<u8> {
-  written_with(instructions, (edit _, _) => {})
 }
 
 pub fn first_panel(bytes: [u8]) -> PanelView {
