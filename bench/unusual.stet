@@ -3,6 +3,7 @@
 //   stet build bench/unusual.stet -o tmp/unusual && tmp/unusual
 import knitpack { Cursor, Writer }
 import knitpack/garment { Chart, Panel, YarnChange }
+import /tests/helpers/items { nest }
 
 fn time<E>(name: Str, rounds: Int, work: fn() -> Int fails E) fails E {
   start = Clock.monotonic()
@@ -44,13 +45,6 @@ fn write_in_pieces(count: Int, pieces: Int) -> List<u8> {
   writer.finish()
 }
 
-fn write_nested(depth: Int) -> List<u8> {
-  var writer = Writer()
-  for _ in 0..depth { writer.open_group(9) }
-  for _ in 0..depth { writer.close() }
-  writer.finish()
-}
-
 fn main() {
   yarn = YarnChange { row: 0, carrier: 1, yarn: "red" }
   panels = [Panel { name: "brim", instructions: [:yarn_change(yarn), :chart(Chart(0, 2, ".-"))] }]
@@ -70,8 +64,8 @@ fn main() {
   time("write short leaves in pieces", 50, () => write_in_pieces(100_000, 4).size)
   time("write a long leaf in pieces", 50, () => write_in_pieces(1, 500_000).size)
 
-  nested = write_nested(200_000)
-  time("write deep groups", 50, () => write_nested(200_000).size)
+  nested = nest(200_000)
+  time("write deep groups", 50, () => nest(200_000).size)
   time("validate deep groups", 50, () => knitpack.validate(nested))
 
   cut = write_leaves(200_000, "leaf")

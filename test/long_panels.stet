@@ -1,41 +1,12 @@
 // Gets the rows of the longest and the widest panels, and prints how long that took.
 import knitpack { Writer }
-import knitpack/garment {
-  Chart, ChartError, Instruction, Kind, PanelView, Shaping, Stitch, YarnChange,
-}
+import knitpack/garment { ChartError, PanelView, Stitch }
 import knitpack/knitting { NeedlesPerSide }
+import /tests/helpers/panels { chart, first_panel, shape, swatch_bytes_by, yarn }
+import /tests/helpers/timing { in_time }
 
 const row_count = 65_535
 const unfamiliar_items = 3_000_000
-
-// The panel is as wide as the bed, and `fill` writes what's between its cast-on and its cast-off.
-fn write_panel(
-  needles_per_side: NeedlesPerSide,
-  fill: fn(edit Writer) fails ChartError,
-) -> List<u8> {
-  var writer = Writer()
-  for kind in [Kind.garment, Kind.panel] {
-    writer.open_group(kind.tag)
-    writer.put(Kind.name.tag, "blanket")
-  }
-
-  garment.write_instruction(edit writer, shape(0, needles_per_side))
-  fill(edit writer)
-  garment.write_instruction(edit writer, shape(row_count, -needles_per_side))
-  writer.close()
-  writer.close()
-  writer.finish()
-}
-
-fn shape(row: Int, gain: Int) -> Instruction {
-  :shaping(Shaping { row: u16(row), left: i16(gain), right: i16(gain), note: "" })
-}
-
-fn red(row: Int) -> Instruction {
-  :yarn_change(YarnChange { row: u16(row), carrier: 1, yarn: "red" })
-}
-
-fn rib(row: Int) -> Instruction { :chart(Chart(u16(row), 2, ".-")) }
 
 // Writes one row's share of the unfamiliar items.
 fn pad(edit writer: Writer, row: Int) {
@@ -66,49 +37,55 @@ fn add_up(panel: PanelView, needles_per_side: NeedlesPerSide) -> Totals {
   totals
 }
 
-fn time_rows(
+// The panel is as wide as the bed, and `fill` writes what's between its cast-on and its cast-off.
+fn check_rows(
   name: Str,
   needles_per_side: NeedlesPerSide,
   expected: Totals,
   fill: fn(edit Writer) fails ChartError,
 ) {
-  bytes = write_panel(needles_per_side, fill)
-  panel = garment.read(bytes).first()?.panels().first() else panic("the panel is missing")
+  gain = i16(needles_per_side)
+  bytes = swatch_bytes_by((edit writer) => {
+    garment.write_instruction(edit writer, shape(0, gain, gain))
+    fill(edit writer)
+    garment.write_instruction(edit writer, shape(row_count, -gain, -gain))
+  })
 
-  start = Clock.monotonic()
-  totals = add_up(panel, needles_per_side)
-  elapsed = Clock.monotonic() - start
-  Console.print("{name}: {elapsed}")
+  totals = in_time(name, () => add_up(first_panel(bytes), needles_per_side))
   if totals != expected { panic("the totals are {totals}, and should be {expected}") }
-  if elapsed > 5s { panic("a panel's rows should take seconds at most") }
 }
 
 fn main() {
   ribbed = Totals { rows: row_count, stitches: 13_107_000, shapings: 2, purls: 6_553_500 }
-  time_rows("the longest panel", 100, ribbed, (edit writer) => {
+  check_rows("the longest panel", 100, ribbed, (edit writer) => {
     for row in 0..row_count {
-      garment.write_instruction(edit writer, red(row))
-      garment.write_instruction(edit writer, rib(row))
+      garment.write_instruction(edit writer, yarn(u16(row)))
+      garment.write_instruction(edit writer, chart(u16(row), 2, ".-"))
       pad(edit writer, row)
     }
   })
 
   // A reader that searched again for each row would pass the other kinds every time.
-  time_rows(
+  check_rows(
     "one kind after another",
     100,
     Totals { ..ribbed, shapings: 2 + row_count },
     (edit writer) => {
-      for row in 0..row_count { garment.write_instruction(edit writer, rib(row)) }
+      for row in 0..row_count {
+        garment.write_instruction(edit writer, chart(u16(row), 2, ".-"))
+      }
+
       for row in 0..row_count { pad(edit writer, row) }
-      for row in 0..row_count { garment.write_instruction(edit writer, red(row)) }
-      for row in 0..row_count { garment.write_instruction(edit writer, shape(row, 0)) }
+      for row in 0..row_count { garment.write_instruction(edit writer, yarn(u16(row))) }
+      for row in 0..row_count {
+        garment.write_instruction(edit writer, shape(u16(row), 0, 0))
+      }
     },
   )
 
   plain = Totals { rows: row_count, stitches: 4_294_770_690, shapings: 2 }
-  time_rows("the widest panel, with no chart to find", 32_767, plain, (edit writer) => {
-    garment.write_instruction(edit writer, red(0))
+  check_rows("the widest panel, with no chart to find", 32_767, plain, (edit writer) => {
+    garment.write_instruction(edit writer, yarn(0))
     for row in 0..row_count { pad(edit writer, row) }
   })
 }

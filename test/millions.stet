@@ -1,32 +1,27 @@
 // Writes five million items, reads them back in each way, and prints how long that took.
 import knitpack { Cursor, Writer }
-import knitpack/garment { Chart, Instruction, Panel, Shaping, YarnChange }
+import knitpack/garment { Instruction, Panel }
+import /tests/helpers/items { nest }
+import /tests/helpers/panels { chart, shape, yarn }
+import /tests/helpers/timing { in_time, timed }
 
 const garments = 5000
 const panels_per_garment = 10
 const rounds_per_panel = 33  // Each round is a yarn change, a chart and a shaping.
-const items = garments * (2 + panels_per_garment * (2 + 3 * rounds_per_panel))
+const item_count = garments * (2 + panels_per_garment * (2 + 3 * rounds_per_panel))
 
 fn write_wardrobe() -> List<u8> {
   var instructions = List<Instruction>()
   for round in 0..rounds_per_panel {
     row = u16(round)
-    instructions.push(:yarn_change(YarnChange { row, carrier: 1, yarn: "navy wool" }))
-    instructions.push(:chart(Chart(row, 4, "..----..")))
-    instructions.push(:shaping(Shaping { row, left: -1, right: 1, note: "slope" }))
+    instructions.push(yarn(row, 1, "navy wool"))
+    instructions.push(chart(row, 4, "..----.."))
+    instructions.push(shape(row, -1, 1, "slope"))
   }
 
   panels = List.filled(panels_per_garment, Panel { name: "sleeve", instructions })
   var writer = Writer()
   for _ in 0..garments { garment.write(edit writer, "sweater", panels) }
-  writer.finish()
-}
-
-// Nests every item inside the last, so that `validate` has to use its second method.
-fn write_nest() -> List<u8> {
-  var writer = Writer()
-  for _ in 0..items { writer.open_group(9) }
-  for _ in 0..items { writer.close() }
   writer.finish()
 }
 
@@ -64,26 +59,21 @@ fn sum_rows(bytes: [u8]) -> Int {
   sum
 }
 
-fn time_reading<E>(name: Str, expected: Int, read: fn() -> Int fails E) fails E {
-  start = Clock.monotonic()
-  answer = read()
-  elapsed = Clock.monotonic() - start
-  Console.print("{name}: {elapsed}")
+fn check_reading<E>(name: Str, expected: Int, read: fn() -> Int fails E) fails E {
+  answer = in_time(name, read)
   if answer != expected { panic("the answer is {answer}, and should be {expected}") }
-  if elapsed > 5s { panic("a few million items should take seconds at most") }
 }
 
 fn main() {
-  start = Clock.monotonic()
-  bytes = write_wardrobe()
-  Console.print("write {items} items in {bytes.size} bytes: {Clock.monotonic() - start}")
+  (bytes, _) = timed("write {item_count} items", () => write_wardrobe())
 
   rows_per_panel = 3 * rounds_per_panel * (rounds_per_panel - 1) / 2
-  time_reading("walk", items, () => count_items(Cursor(bytes)))
-  time_reading("validate", items, () => knitpack.validate(bytes))
-  time_reading("decode", garments * panels_per_garment * rows_per_panel, () => sum_rows(bytes))
-  time_reading("refuse a cut", bytes.size - bytes.size / garments, () => find_cut(bytes))
+  check_reading("walk", item_count, () => count_items(Cursor(bytes)))
+  check_reading("validate", item_count, () => knitpack.validate(bytes))
+  check_reading("decode", garments * panels_per_garment * rows_per_panel, () => sum_rows(bytes))
+  check_reading("refuse a cut", bytes.size - bytes.size / garments, () => find_cut(bytes))
 
-  nest = write_nest()
-  time_reading("validate a nest", items, () => knitpack.validate(nest))
+  // At this depth, `validate` has to use its second method.
+  deep = nest(item_count)
+  check_reading("validate a nest", item_count, () => knitpack.validate(deep))
 }

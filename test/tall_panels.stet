@@ -1,66 +1,52 @@
 // Plans many panels that have few items and many rows, and prints how long that took.
 import knitpack { Writer }
 import random { Rng }
-import knitpack/garment { Chart, Instruction, Panel, Shaping, YarnChange }
+import knitpack/garment { Instruction, Panel }
 import knitpack/knitting { KnitError }
+import /tests/helpers/panels { chart, shape, yarn }
+import /tests/helpers/timing { in_time, timed }
 
 const garment_count = 20_000
 
-fn time_tall_panels() {
-  panels: List<Panel> = [
-    Panel {
-      name: "",
-      instructions: [
-        :yarn_change(YarnChange { row: 0, carrier: 1, yarn: "" }),
-        :shaping(Shaping { row: 0, left: 2, right: 2, note: "" }),
-        :shaping(Shaping { row: 65_535, left: -2, right: -2, note: "" }),
-      ],
-    },
-  ]
-
+fn check_tall_panels() {
+  tall = Panel { name: "", instructions: [yarn(0, 1, ""), shape(0, 2, 2), shape(65_535, -2, -2)] }
   var writer = Writer()
-  for _ in 0..garment_count { garment.write(edit writer, "", panels) }
+  for _ in 0..garment_count { garment.write(edit writer, "", [tall]) }
   bytes = writer.finish()
 
-  start = Clock.monotonic()
   var planned = 0
-  for each_garment in garment.read(bytes) {
-    for panel in each_garment.panels() {
-      plan = knitting.plan(panel, 100)
-      measures = (plan.row_count, plan.stitch_count, plan.leftmost_needle, plan.rightmost_needle)
-      if measures != (65_535, 262_140, -2, 1) { panic("a plan's measures are {measures}") }
-      planned += 1
+  in_time("{garment_count} tall panels", 500ms, () => {
+    for each_garment in garment.read(bytes) {
+      for panel in each_garment.panels() {
+        plan = knitting.plan(panel, 100)
+        measures = (plan.row_count, plan.stitch_count, plan.leftmost_needle, plan.rightmost_needle)
+        if measures != (65_535, 262_140, -2, 1) { panic("a plan's measures are {measures}") }
+        planned += 1
+      }
     }
-  }
+  })
 
-  elapsed = Clock.monotonic() - start
-  Console.print("{planned} tall panels: {elapsed}")
   if planned != garment_count { panic("each garment should have one panel") }
-  if elapsed > 500ms { panic("planning should take well under a second") }
 }
 
 // Makes a panel whose instructions are on multiples of `spacing`. About half are refused, for a
 // fault at any height.
 fn any_panel(edit rng: Rng, spacing: Int) -> Panel {
-  var all: List<Instruction> = [
-    :yarn_change(YarnChange { row: 0, carrier: 1, yarn: "red" }),
-    :shaping(Shaping { row: 0, left: 4, right: 4, note: "" }),
-  ]
-
+  var all: List<Instruction> = [yarn(0), shape(0, 4, 4)]
   for step in 1..=15 {
     row = u16(step * spacing)
     if step == 13 and rng.below(10) > 0 {
-      all.push(:shaping(Shaping { row, left: -4, right: -4, note: "cast off" }))
+      all.push(shape(row, -4, -4, "cast off"))
       if rng.below(4) > 0 { break }
     }
 
     match rng.below(100) {
-      0 => all.push(:shaping(Shaping { row, left: -9, right: 0, note: "too narrow" }))
-      1 => all.push(:shaping(Shaping { row, left: 200, right: 0, note: "too wide" }))
-      2 => all.push(:shaping(Shaping { row, left: -9, right: 9, note: "too far" }))
-      3..=29 => all.push(:shaping(Shaping { row, left: -1, right: 1, note: "slant" }))
-      30..=49 => all.push(:chart(Chart(row, 1, "-")))
-      50..=69 => all.push(:yarn_change(YarnChange { row, carrier: 2, yarn: "blue" }))
+      0 => all.push(shape(row, -9, 0, "too narrow"))
+      1 => all.push(shape(row, 200, 0, "too wide"))
+      2 => all.push(shape(row, -9, 9, "too far"))
+      3..=29 => all.push(shape(row, -1, 1, "slant"))
+      30..=49 => all.push(chart(row))
+      50..=69 => all.push(yarn(row, 2, "blue"))
       else => {}
     }
   }
@@ -75,7 +61,10 @@ fn time_drawn_panels(spacing: Int) -> (Int, Duration) {
   garment.write(edit writer, "", List.filled_by(garment_count, _ => any_panel(edit rng, spacing)))
   bytes = writer.finish()
 
-  start = Clock.monotonic()
+  timed("drawn panels of up to {15 * spacing} rows", () => count_accepted(bytes))
+}
+
+fn count_accepted(bytes: [u8]) -> Int {
   var accepted = 0
   for each_garment in garment.read(bytes) {
     for panel in each_garment.panels() {
@@ -84,13 +73,11 @@ fn time_drawn_panels(spacing: Int) -> (Int, Duration) {
     }
   }
 
-  elapsed = Clock.monotonic() - start
-  Console.print("drawn panels of up to {15 * spacing} rows, {accepted} accepted: {elapsed}")
-  (accepted, elapsed)
+  accepted
 }
 
 fn main() {
-  time_tall_panels()
+  check_tall_panels()
 
   (short_accepted, short_time) = time_drawn_panels(1)
   (tall_accepted, tall_time) = time_drawn_panels(65_535 / 15)
