@@ -9,9 +9,9 @@ import /tests/helpers/timing { in_time, timed }
 const garment_count = 20_000
 
 fn check_tall_panels() {
-  tall = Panel { name: "", instructions: [yarn(0, 1, ""), shape(0, 2, 2), shape(65_535, -2, -2)] }
+  tall = [Panel { name: "", instructions: [yarn(0, 1, ""), shape(0, 2, 2), shape(65_535, -2, -2)] }]
   var writer = Writer()
-  for _ in 0..garment_count { garment.write(edit writer, "", [tall]) }
+  for _ in 0..garment_count { garment.write(edit writer, "", tall) }
   bytes = writer.finish()
 
   var planned = 0
