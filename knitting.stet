@@ -7,14 +7,18 @@ import ./garment {
 }
 import ./knitpack { ReadError }
 
-part rows, track, knitting_rules, proofs/knitting
+part shaped_rows, rows, track, knitting_rules, proofs/knitting
 
 must not panic
 
 const row_limit = 0x1_0000  // An instruction's row is a u16.
 
+// This is the most that a shaping, whose gains are i16s, can add to one edge.
+const max_needles_per_side = 32_767
+const max_width = 2 * max_needles_per_side
+
 // A bed with N needles on each side of its center has the needles -N to N-1, from left to right.
-pub type NeedlesPerSide = Int where 1 <= it <= 32_767
+pub type NeedlesPerSide = Int where 1 <= it <= max_needles_per_side
 
 // A panel that can be knitted from its first row to its last. The cast-off isn't one of its rows.
 pub type Plan {
@@ -26,7 +30,7 @@ pub type Plan {
   instructions: Instructions,
 }
   claim @instructions.is_readable() and first_misordered(@all()) is none
-  claim -32_767 <= @leftmost_needle and @rightmost_needle < 32_767
+  claim -max_needles_per_side <= @leftmost_needle and @rightmost_needle < max_needles_per_side
   claim stays_within(@all(), @row_count, @leftmost_needle, @rightmost_needle)
   claim on_row(@all(), :yarn_change, 0).size > 0
 
@@ -62,11 +66,8 @@ KnitError is Shown {
   }
 }
 
-// The needles from `start` up to but not including `end`. Until a row has been checked, its
-// shapings may add up to far more than any bed holds.
-data Span { start: i128 = 0, end: i128 = 0 }
-
-// Checks the whole panel against the bed, so that none of its rows can fail later.
+// Checks the whole panel against the bed, so that none of its rows can fail later. Each step's
+// refusals come before the next one's.
 pub fn plan(panel: PanelView, needles_per_side: NeedlesPerSide) -> Plan
     fails ReadError | PatternError | KnitError {
   spec reader = panel.instructions()
@@ -100,71 +101,25 @@ pub fn plan(panel: PanelView, needles_per_side: NeedlesPerSide) -> Plan
   claim terminates
 
   instructions = panel.instructions()
-  check_order(instructions)
+  earliest_cast_off = check_order(instructions)
 
-  has_yarn = Track(instructions, :yarn_change).is_at(0)
-  var shapings = Track(instructions, :shaping), span = Span {}
-  var stitch_count: Size = 0, leftmost_needle = Int.max_value(), rightmost_needle = Int.min_value()
-  proof nothing_is_before_row_0(all, :shaping)
-  proof row_comes_next(all, :yarn_change, 0)
-  prove has_yarn == (on_row(all, :yarn_change, 0).size > 0)
+  var shapings = Track(instructions, :shaping)
+  first_row = cast_on(instructions, edit shapings, needles_per_side)
+  (totals, casting_off) =
+    walk_to_cast_off(first_row, edit shapings, needles_per_side, proof_only(all))
 
-  // Only row 0 and the rows that have shapings are visited.
-  var row: Size = 0
-  loop {
-    invariant row < row_limit and (row == 0 or shapings.is_at(row))
-    invariant shapings.is_past(all, :shaping, row - 1) and span.is_row(all, row - 1)
-    invariant lowest_fault(all, needles_per_side, row) is none and not is_cast_off_below(all, row)
-    invariant stitch_count == stitches_below(all, row) and stitch_count <= row * 65_534
-    invariant stays_within(all, row, leftmost_needle, rightmost_needle)
-    invariant if row == 0 {
-      leftmost_needle == Int.max_value() and rightmost_needle == Int.min_value()
-    } else {
-      has_yarn
-        and span.start < span.end
-        and (any below in 0..row { first_needle_of(all, below) == leftmost_needle })
-        and (any below in 0..row { last_needle_of(all, below) == rightmost_needle })
-    }
+  is_too_early = totals.row_count < earliest_cast_off
+  unknitted = if is_too_early { lowest_unknitted_row(instructions, totals.row_count) } else { none }
+  proof ends_at_cast_off(all, needles_per_side, totals.row_count, unknitted)
+  if unknitted is some(row) { fail KnitError.never_knitted(row) }
 
-    // Each pass after the first uses up a shaping, so the row numbers don't set how many there are.
-    decreases shapings.remaining().size + if row == 0 { 1 } else { 0 }
-
-    proof row_comes_next(all, :shaping, row)
-    proof first_fault_stays(all, needles_per_side, row, row_limit)
-    (before, casting_off) = (span, Shapings { track: shapings, row })
-    span.shape(edit shapings, row)
-    prove shapings.is_past(all, :shaping, row) and span.is_row(all, row)
-
-    if row == 0 and span.end <= span.start { fail KnitError.nothing_cast_on(row) }
-    if row == 0 and not has_yarn { fail KnitError.no_yarn(row) }
-    if span.end < span.start { fail KnitError.negative_width(row) }
-    if span.end == span.start {
-      unknitted = lowest_unknitted_row(instructions, row)
-      proof ends_at_cast_off(all, needles_per_side, row, unknitted)
-      if unknitted is some(later) { fail KnitError.never_knitted(later) }
-      return Plan {
-        row_count: row,
-        stitch_count,
-        leftmost_needle,
-        rightmost_needle,
-        casting_off,
-        instructions,
-      }
-    }
-
-    if not span.is_on_bed(needles_per_side) { fail KnitError.off_the_bed(row) }
-    if row > 0 and not span.overlaps(before) { fail KnitError.no_shared_needle(row) }
-
-    // Each row is like this one until the next shaping, and so has no fault of its own.
-    spec alike_until = if shapings.upcoming is some(next) { stated_row(next) } else { row_limit }
-    proof no_shaping_comes_sooner(all, row, alike_until)
-    proof unshaped_rows_are_alike(all, needles_per_side, row, alike_until)
-    some(:shaping(next)) = shapings.upcoming else fail KnitError.never_cast_off
-
-    stitch_count += Size(span.end - span.start) * (next.row - row)
-    leftmost_needle = min(leftmost_needle, Int(span.start))
-    rightmost_needle = max(rightmost_needle, Int(span.end - 1))
-    row = next.row
+  Plan {
+    row_count: totals.row_count,
+    stitch_count: totals.stitch_count,
+    leftmost_needle: totals.outermost.first,
+    rightmost_needle: totals.outermost.last,
+    casting_off,
+    instructions,
   }
 }
 
@@ -176,40 +131,9 @@ pub fn Plan.cast_off(self) -> Shapings {
   @casting_off
 }
 
-// Moves the edges by the row's shapings, and moves the track past them.
-fn Span.shape(edit self, edit shapings: Track, row: Size) {
-  proved require shapings.kind == :shaping
-  proved require -32_767 <= @start <= @end <= 32_767
-
-  spec before = (old shapings).remaining()
-  spec run = before[..run_length(before, row)]
-  claim @start == old @start - left_gain(run) and @end == old @end + right_gain(run)
-  claim shapings.kind == :shaping and shapings.remaining() == before[run.size..]
-
-  spec var done: [Instruction] = []
-  while shapings.next_on(row) is some(:shaping(shaping)) {
-    invariant shapings.kind == :shaping and before == done + shapings.remaining()
-    invariant run.size == done.size + run_length(shapings.remaining(), row)
-    invariant @start == old @start - left_gain(done) and @end == old @end + right_gain(done)
-
-    // This is why the sums can't overflow, however many shapings the row has.
-    invariant max(@start.abs(), @end.abs()) <= 32_768 * (done.size + 1)
-    decreases shapings.remaining().size
-
-    spec done += [Instruction.shaping(shaping)]
-    @start -= shaping.left
-    @end += shaping.right
-  }
-}
-
-fn Span.is_on_bed(self, needles_per_side: NeedlesPerSide) -> Bool {
-  -needles_per_side <= @start and @end <= needles_per_side
-}
-
-fn Span.overlaps(self, other: Span) -> Bool { @start < other.end and other.start < @end }
-
-// Fails unless every instruction can be read, and each kind is in row order.
-fn check_order(instructions: Instructions) fails ReadError | PatternError | KnitError {
+// Fails unless every instruction can be read, and each kind is in row order. Returns the lowest row
+// on which a cast-off would leave no instruction unknitted.
+fn check_order(instructions: Instructions) -> Int fails ReadError | PatternError | KnitError {
   spec all = instructions.remaining()
 
   claim succeeds == (instructions.is_readable() and first_misordered(all) is none)
@@ -217,6 +141,10 @@ fn check_order(instructions: Instructions) fails ReadError | PatternError | Knit
   claim if fails PatternError(error) { instructions.reaches_end() fails PatternError(error) }
   claim if fails KnitError(error) {
     instructions.is_readable() and first_misordered(all) == error
+  }
+
+  claim if succeeds {
+    every instruction in all { not is_unknitted(instruction, result) }
   }
 
   var chart_row = -1, yarn_row = -1, shaping_row = -1
@@ -234,6 +162,11 @@ fn check_order(instructions: Instructions) fails ReadError | PatternError | Knit
     invariant all == done + _rest.remaining() and fault == first_misordered(done)
     invariant chart_row == last_row(done, :chart) and yarn_row == last_row(done, :yarn_change)
     invariant shaping_row == last_row(done, :shaping)
+    invariant if fault is none {
+      every earlier in done {
+        not is_unknitted(earlier, max(max(chart_row, yarn_row) + 1, shaping_row))
+      }
+    }
 
     spec done += [instruction]
     row = row_of(instruction)
@@ -247,6 +180,7 @@ fn check_order(instructions: Instructions) fails ReadError | PatternError | Knit
   }
 
   if fault is some(error) { fail error }
+  max(max(chart_row, yarn_row) + 1, shaping_row)
 }
 
 // `previous` is the row of the previous instruction of this kind, or -1 if there's none.

@@ -47,6 +47,9 @@ test "the needles that are used needn't include the center" {
   expect measure([yarn(0), shape(0, 7, -5), shape(1, 0, -2)]) == (1, 2, -7, -6)
 }
 
+// The claims take the largest bed from the code, so this ties it to README.md.
+expect [0, 1, 32_767, 32_768].filter(n => NeedlesPerSide.of(n) is not none) == [1, 32_767]
+
 test "the widest panel is measured" {
   widest = [yarn(0), shape(0, 32_767, 32_767), shape(65_535, -32_767, -32_767)]
   expect measure(widest, 32_767) == (65_535, 4_294_770_690, -32_767, 32_766)

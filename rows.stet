@@ -30,7 +30,7 @@ pub type Rows {
   all: ProofOnly<List<Instruction>>,
 }
   claim first_misordered(@all) is none and @number <= @count
-  claim stays_within(@all, @count, -32_767, 32_766)
+  claim stays_within(@all, @count, -max_needles_per_side, max_needles_per_side - 1)
   claim @shapings.is_past(@all, :shaping, @number - 1) and @span.is_row(@all, @number - 1)
   claim @charts.is_past(@all, :chart, @number - 1) and is_chart_on(@chart, @all, @number - 1)
   claim @yarn_changes.is_past(@all, :yarn_change, @number - 1)

@@ -56,7 +56,7 @@ fn Track.next_on(edit self, row: Size) -> Instruction? {
 
   if not @is_at(row) { return none }
   instruction = @upcoming
-  self = Track(@rest, @kind)
+  @upcoming = next_of_kind(edit @rest, @kind)
   instruction
 }
 

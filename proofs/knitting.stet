@@ -76,6 +76,10 @@ spec fn Span.is_row(self, all: [Instruction], row: Int) -> Bool {
   @start == first_needle_of(all, row) and @end == last_needle_of(all, row) + 1
 }
 
+spec fn Needles.is_row(self, all: [Instruction], row: Int) -> Bool {
+  @first == first_needle_of(all, row) and @last == last_needle_of(all, row)
+}
+
 proof fn nothing_is_before_row_0(all: [Instruction], kind: Kind) {
   claim after_row(all, kind, -1) == of_kind(all, kind) and up_to_row(all, kind, -1) == []
 }
@@ -115,24 +119,70 @@ proof fn needles_stay(all: [Instruction], row: Int, later: Int) {
   claim after_row(all, :shaping, later) == after_row(all, :shaping, row)
 }
 
+// Whether the rows below this one are all knitted, with no fault.
+spec fn is_reached(all: [Instruction], bed: Int, row: Size) -> Bool {
+  lowest_fault(all, bed, row) is none and not is_cast_off_below(all, row)
+}
+
+spec fn is_knitted(all: [Instruction], bed: Int, row: Size) -> Bool {
+  row < 65_536
+    and is_reached(all, bed, row)
+    and fault_on(all, bed, row) is none
+    and width_of(all, row) > 0
+}
+
+spec fn is_cast_off(all: [Instruction], bed: Int, row: Size) -> Bool {
+  1 <= row < 65_536 and is_reached(all, bed, row) and width_of(all, row) == 0
+}
+
+// Whether each row from this one up to `limit` is the same, and adds no shaping.
+spec fn is_repeated(all: [Instruction], row: Int, limit: Int) -> Bool {
+  stitches_below(all, limit) == stitches_below(all, row) + width_of(all, row) * (limit - row)
+    and after_row(all, :shaping, limit - 1) == after_row(all, :shaping, row)
+    and every later in row..limit {
+      first_needle_of(all, later) == first_needle_of(all, row)
+        and last_needle_of(all, later) == last_needle_of(all, row)
+    }
+}
+
 // A good row is repeated until the next shaping, so `plan` needn't visit the rows between.
 proof fn unshaped_rows_are_alike(all: [Instruction], bed: Int, row: Size, limit: Size) {
-  require row < limit, is_unshaped_between(all, row, limit), width_of(all, row) > 0
-  require lowest_fault(all, bed, row) is none,
-    fault_on(all, bed, row) is none,
-    not is_cast_off_below(all, row)
-  claim lowest_fault(all, bed, limit) is none and not is_cast_off_below(all, limit)
-  claim stitches_below(all, limit) == stitches_below(all, row) + width_of(all, row) * (limit - row)
-  claim after_row(all, :shaping, limit - 1) == after_row(all, :shaping, row)
-  claim every later in row..limit {
-    first_needle_of(all, later) == first_needle_of(all, row)
-      and last_needle_of(all, later) == last_needle_of(all, row)
-  }
+  require row < limit, is_unshaped_between(all, row, limit), is_knitted(all, bed, row)
+  claim is_reached(all, bed, limit)
+  claim is_repeated(all, row, limit)
 
   if row < limit - 1 {
     unshaped_rows_are_alike(all, bed, row, limit - 1)
     needles_stay(all, row, limit - 1)
   }
+}
+
+// Row 0's needles are in the totals even before that row is counted.
+spec fn Totals.are_right(self, all: [Instruction], bed: Int) -> Bool {
+  @stitch_count == stitches_below(all, @row_count)
+    and @stitch_count <= @row_count * max_width
+    and stays_within(all, @row_count, @outermost.first, @outermost.last)
+    and -bed <= @outermost.first
+    and @outermost.last < bed
+    and (any row in 0..max(@row_count, 1) { first_needle_of(all, row) == @outermost.first })
+    and (any row in 0..max(@row_count, 1) { last_needle_of(all, row) == @outermost.last })
+}
+
+// A knitted row is repeated with no fault until the next shaping, or to the end if there's none.
+proof fn next_shaping_is_reached(all: [Instruction], bed: Int, row: Size) {
+  require first_misordered(all) is none, is_knitted(all, bed, row)
+
+  spec until = if after_row(all, :shaping, row).first() is some(next) {
+    stated_row(next)
+  } else {
+    65_536
+  }
+
+  claim row < until and is_reached(all, bed, until)
+  claim is_repeated(all, row, until)
+
+  no_shaping_comes_sooner(all, row, until)
+  unshaped_rows_are_alike(all, bed, row, until)
 }
 
 spec fn is_unknitted(instruction: Instruction, cast_off: Int) -> Bool {
