@@ -80,22 +80,12 @@ internal spec fn familiar_offset(cursor: Cursor) -> Size {
   cursor.offset + cursor.rest.size - skip_unfamiliar(cursor.rest).size
 }
 
-// Each of these three returns false at the parent's end, and fails with the error that the reader
-// should give.
+// What can be read. The loops, `plan` and orders all go by these.
 
-spec fn finds_item(here: [u8], offset: Size) -> Bool fails ReadError | PatternError {
-  if here.size == 0 { return false }
-  if not starts_with_item(here) { fail fault_at(here, offset) }
-  if states_group(here) != (stated_tag(here) <= 2) { fail PatternError.malformed(offset) }
-  true
-}
-
-internal spec fn finds_instruction(here: [u8], offset: Size) -> Bool
-    fails ReadError | PatternError {
-  if not finds_item(here, offset) { return false }
-  if stated_tag(here) <= 3 { fail PatternError.misplaced(offset) }
-  if not has_fields(stated_tag(here), first_value(here)) { fail PatternError.malformed(offset) }
-  true
+spec fn starts_with_instruction(here: [u8]) -> Bool {
+  starts_with_item(here)
+    and not states_group(here)
+    and has_fields(stated_tag(here), first_value(here))
 }
 
 internal spec fn has_fields(tag: Int, value: [u8]) -> Bool {
@@ -109,38 +99,12 @@ internal spec fn has_fields(tag: Int, value: [u8]) -> Bool {
   }
 }
 
-internal spec fn finds_named_group(here: [u8], offset: Size, tag: Int) -> Bool
-    fails ReadError | PatternError {
-  require offset + here.size <= 1 << 56
-
-  if not finds_item(here, offset) { return false }
-  if stated_tag(here) != tag { fail PatternError.misplaced(offset) }
-
-  name = skip_unfamiliar(first_value(here))
-  name_offset = offset + header_size + first_value(here).size - name.size
-  if not finds_item(name, name_offset) or stated_tag(name) != 3 {
-    fail PatternError.unnamed(offset)
-  }
-
-  if not is_utf8(first_value(name)) { fail PatternError.malformed(name_offset) }
-  true
-}
-
-// Whether the first item would be written as exactly these bytes.
-internal spec fn is_instruction_at(here: [u8], instruction: Instruction) -> Bool {
+// The tag is a garment's or a panel's.
+internal spec fn starts_with_named_group(here: [u8], tag: Int) -> Bool {
   starts_with_item(here)
-    and stated_tag(here) == instruction_tag(instruction)
-    and first_value(here) == instruction_value(instruction)
-}
-
-// Whether the first item has this name, and the cursor is on all that follows the name inside it.
-internal spec fn is_named_group_at(here: [u8], offset: Size, name: Str, contents: Cursor) -> Bool {
-  if not starts_with_item(here) { return false }
-  inside = skip_unfamiliar(first_value(here))
-  starts_with_item(inside)
-    and first_value(inside) == name.bytes
-    and contents.rest == after_first(inside)
-    and contents.offset + contents.rest.size == offset + header_size + stated_length(here)
+    and stated_tag(here) == tag
+    and states_group(here)
+    and is_named(first_value(here))
 }
 
 // Whether a garment's or a panel's value begins with a good name, after any unfamiliar items.
@@ -157,34 +121,86 @@ internal spec fn after_name(value: [u8]) -> [u8] {
   if starts_with_item(name) { after_first(name) } else { [] }
 }
 
+// Stops at the first familiar item that isn't a good instruction, at damage or at the end.
+spec fn skip_instructions(bytes: [u8]) -> [u8] {
+  decreases bytes.size
+  claim result.size <= bytes.size and not starts_with_instruction(result)
+
+  here = skip_unfamiliar(bytes)
+  if starts_with_instruction(here) { skip_instructions(after_first(here)) } else { here }
+}
+
+internal spec fn are_instructions(bytes: [u8]) -> Bool { skip_instructions(bytes).size == 0 }
+
 // Whether a loop over these panels, and one over each one's instructions, would give no error.
 internal spec fn are_panels(bytes: [u8]) -> Bool {
   decreases bytes.size
 
   here = skip_unfamiliar(bytes)
-  if not starts_with_item(here) { return here.size == 0 }
-  stated_tag(here) == 2
-    and states_group(here)
-    and is_named(first_value(here))
-    and are_instructions(after_name(first_value(here)))
-    and are_panels(after_first(here))
+  if not starts_with_named_group(here, 2) { return here.size == 0 }
+  are_instructions(after_name(first_value(here))) and are_panels(after_first(here))
 }
 
-internal spec fn are_instructions(bytes: [u8]) -> Bool {
-  decreases bytes.size
+// Which error is given for what can't be read. Each of these three fails with that error, and
+// returns false at the parent's end.
 
-  here = skip_unfamiliar(bytes)
-  if not starts_with_item(here) { return here.size == 0 }
-  not states_group(here)
-    and has_fields(stated_tag(here), first_value(here))
-    and are_instructions(after_first(here))
+spec fn finds_item(here: [u8], offset: Size) -> Bool fails ReadError | PatternError {
+  if here.size == 0 { return false }
+  if not starts_with_item(here) { fail fault_at(here, offset) }
+  if states_group(here) != (stated_tag(here) <= 2) { fail PatternError.malformed(offset) }
+  true
 }
 
-// Whether this is the garment that has this value.
-internal spec fn GarmentView.is_of(self, value: [u8]) -> Bool {
+internal spec fn finds_instruction(here: [u8], offset: Size) -> Bool
+    fails ReadError | PatternError {
+  if starts_with_instruction(here) { return true }
+  if not finds_item(here, offset) { return false }
+  if stated_tag(here) <= 3 { fail PatternError.misplaced(offset) }
+  fail PatternError.malformed(offset)
+}
+
+internal spec fn finds_named_group(cursor: Cursor, tag: Int) -> Bool
+    fails ReadError | PatternError {
+  (here, offset) = (skip_unfamiliar(cursor.rest), familiar_offset(cursor))
+  if starts_with_named_group(here, tag) { return true }
+  if not finds_item(here, offset) { return false }
+  if stated_tag(here) != tag { fail PatternError.misplaced(offset) }
+
+  name = skip_unfamiliar(first_value(here))
+  name_offset = offset + header_size + first_value(here).size - name.size
+  if not finds_item(name, name_offset) or stated_tag(name) != 3 {
+    fail PatternError.unnamed(offset)
+  }
+
+  fail PatternError.malformed(name_offset)
+}
+
+// What is given for what can be read.
+
+// Whether the first item would be written as exactly these bytes.
+internal spec fn is_instruction_at(here: [u8], instruction: Instruction) -> Bool {
+  starts_with_item(here)
+    and stated_tag(here) == instruction_tag(instruction)
+    and first_value(here) == instruction_value(instruction)
+}
+
+// Whether a garment's or a panel's value has this name, and the cursor is on all that follows it.
+spec fn has_parts(value: [u8], name: Str, contents: Cursor) -> Bool {
   is_named(value)
-    and @name.bytes == first_value(skip_unfamiliar(value))
-    and @contents.rest == after_name(value)
+    and name.bytes == first_value(skip_unfamiliar(value))
+    and contents.rest == after_name(value)
+}
+
+internal spec fn GarmentView.is_of(self, value: [u8]) -> Bool { has_parts(value, @name, @contents) }
+
+// Whether these are the parts of the cursor's next garment or panel, or are none at the end.
+spec fn is_next_group(cursor: Cursor, found_name: Str?, found_contents: Cursor?) -> Bool {
+  here = skip_unfamiliar(cursor.rest)
+  (some(name), some(contents)) = (found_name, found_contents) else return here.size == 0
+  starts_with_item(here)
+    and has_parts(first_value(here), name, contents)
+    and contents.offset + contents.rest.size
+      == familiar_offset(cursor) + header_size + stated_length(here)
 }
 
 // The last few are about all that a loop over instructions has left to give.
@@ -192,12 +208,13 @@ internal spec fn GarmentView.is_of(self, value: [u8]) -> Bool {
 // The instructions that come before the parent's end, or before the first error.
 internal spec fn Instructions.remaining(self) -> [Instruction] { instructions_in(@cursor.rest) }
 
+internal spec fn Instructions.is_readable(self) -> Bool { are_instructions(@cursor.rest) }
+
 // Fails with the first error that the loop would give.
 internal spec fn Instructions.reaches_end(self) -> Bool fails ReadError | PatternError {
-  reads_to_end(@cursor.rest, @cursor.offset + @cursor.rest.size)
+  here = skip_instructions(@cursor.rest)
+  not finds_instruction(here, @cursor.offset + @cursor.rest.size - here.size)
 }
-
-internal spec fn Instructions.is_readable(self) -> Bool { @reaches_end() succeeds }
 
 // Whether a call that gave `found` took just the first of what remained, or else was at the end.
 spec fn Instructions.is_after(self, before: Instructions, found: Instruction?) -> Bool {
@@ -215,23 +232,12 @@ spec fn Instructions.is_after(self, before: Instructions, found: Instruction?) -
     }
 }
 
-// `end` is where the bytes end in the whole buffer.
-spec fn reads_to_end(bytes: [u8], end: Size) -> Bool fails ReadError | PatternError {
-  require bytes.size <= end
-  decreases bytes.size
-
-  here = skip_unfamiliar(bytes)
-  if not finds_instruction(here, end - here.size) { return true }
-  reads_to_end(after_first(here), end)
-}
-
 internal spec fn instructions_in(bytes: [u8]) -> [Instruction] {
   decreases bytes.size
   claim result.size * header_size <= bytes.size
 
   here = skip_unfamiliar(bytes)
-  if not starts_with_item(here) or states_group(here) { return [] }
-  if not has_fields(stated_tag(here), first_value(here)) { return [] }
+  if not starts_with_instruction(here) { return [] }
   [instruction_from(stated_tag(here), first_value(here))] + instructions_in(after_first(here))
 }
 

@@ -51,19 +51,9 @@ pub fn PanelView.instructions(self) -> Instructions {
 
 pub Garments is Iterator {
   fn next(edit self) -> GarmentView? fails ReadError | PatternError {
-    spec here = skip_unfamiliar(old @cursor.rest)
-    spec offset = familiar_offset(old @cursor)
-
     claim has_stepped(old @cursor, @cursor)
-    claim if finds_named_group(here, offset, 1) fails error { fails error } else { succeeds }
-    claim if succeeds {
-      if result is some(view) {
-        is_named_group_at(here, offset, view.name, view.contents)
-      } else {
-        here.size == 0
-      }
-    }
-
+    claim if finds_named_group(old @cursor, 1) fails error { fails error } else { succeeds }
+    claim if succeeds { is_next_group(old @cursor, result?.name, result?.contents) }
     claim if succeeds { result is none or @cursor.rest.size < old @cursor.rest.size }
     claim never allocates
     claim terminates
@@ -75,19 +65,9 @@ pub Garments is Iterator {
 
 pub Panels is Iterator {
   fn next(edit self) -> PanelView? fails ReadError | PatternError {
-    spec here = skip_unfamiliar(old @cursor.rest)
-    spec offset = familiar_offset(old @cursor)
-
     claim has_stepped(old @cursor, @cursor)
-    claim if finds_named_group(here, offset, 2) fails error { fails error } else { succeeds }
-    claim if succeeds {
-      if result is some(view) {
-        is_named_group_at(here, offset, view.name, view.contents)
-      } else {
-        here.size == 0
-      }
-    }
-
+    claim if finds_named_group(old @cursor, 2) fails error { fails error } else { succeeds }
+    claim if succeeds { is_next_group(old @cursor, result?.name, result?.contents) }
     claim if succeeds { result is none or @cursor.rest.size < old @cursor.rest.size }
     claim never allocates
     claim terminates

@@ -5,8 +5,8 @@
 pub module
 
 import ./garment {
-  GarmentView, Instructions, Panels, PatternError, after_name, are_instructions, are_panels,
-  garment_from, is_familiar, is_named,
+  GarmentView, Instructions, Panels, PatternError, after_name, are_panels, garment_from,
+  is_familiar, starts_with_named_group,
 }
 import ./knitpack {
   Cursor, Item, ReadError, Tag, WriteError, Writer, after_first, first_value, starts_with_item,
@@ -80,7 +80,7 @@ internal fn check_panels(panels: Panels) fails ReadError | PatternError {
 }
 
 fn check_instructions(instructions: Instructions) fails ReadError | PatternError {
-  claim succeeds == are_instructions(instructions.place().rest)
+  claim succeeds == instructions.is_readable()
 
   for _ in copy instructions {}
 }

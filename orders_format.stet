@@ -22,8 +22,7 @@ internal spec fn are_garments(bytes: [u8], wrapper_tag: Int, is_wrapped: Bool) -
   is_allowed = if stated_tag(bytes) == wrapper_tag {
     states_group(bytes) and not is_wrapped and are_garments(first_value(bytes), wrapper_tag, true)
   } else {
-    not is_familiar(stated_tag(bytes))
-      or (stated_tag(bytes) == 1 and states_group(bytes) and is_named(first_value(bytes)))
+    not is_familiar(stated_tag(bytes)) or starts_with_named_group(bytes, 1)
   }
 
   is_allowed and are_garments(after_first(bytes), wrapper_tag, is_wrapped)

@@ -39,7 +39,7 @@ internal proof fn named_group_is_found(
       and starts_with_item(value)
       and first_value(value) == name.bytes
       and after_first(value) == contents
-      and finds_named_group(here, cursor.offset, tag)
+      and finds_named_group(cursor, tag)
   }
 
   if here == item_bytes(tag, true, value) + later and value.size <= max_length {
