@@ -5,12 +5,21 @@ part of proved
 // Whether `padded` is `plain` with any number of unfamiliar items put in, at any depth, and with
 // the lengths of the groups around them grown to match. Neither has to be a good pattern.
 spec fn is_padded(plain: [u8], padded: [u8]) -> Bool {
-  decreases padded.size
+  decreases (padded.size, 1)
 
   if plain == padded { return true }
   if not starts_with_item(padded) { return false }
   if not is_familiar(stated_tag(padded)) and is_padded(plain, after_first(padded)) { return true }
-  starts_with_item(plain)
+  start_alike(plain, padded)
+}
+
+// Whether both start with the same item, apart from padding, or else are the same damage or the
+// end.
+spec fn start_alike(plain: [u8], padded: [u8]) -> Bool {
+  decreases (padded.size, 0)
+
+  if not starts_with_item(plain) { return plain == padded }
+  starts_with_item(padded)
     and stated_tag(plain) == stated_tag(padded)
     and states_group(plain) == states_group(padded)
     and is_padded(after_first(plain), after_first(padded))
@@ -100,21 +109,6 @@ spec fn are_alike(plain: Loop, padded: Loop) -> Bool {
       | (:panels(_), :panels(_))
       | (:instructions(_), :instructions(_))
     and is_padded(plain.place().rest, padded.place().rest)
-}
-
-// Whether both start with the same item, apart from padding, or else are the same damage or the
-// end.
-spec fn start_alike(plain: [u8], padded: [u8]) -> Bool {
-  if not starts_with_item(plain) { return plain == padded }
-  starts_with_item(padded)
-    and stated_tag(plain) == stated_tag(padded)
-    and states_group(plain) == states_group(padded)
-    and is_padded(after_first(plain), after_first(padded))
-    and if states_group(plain) {
-      is_padded(first_value(plain), first_value(padded))
-    } else {
-      first_value(plain) == first_value(padded)
-    }
 }
 
 proof fn skipping_finds_the_same(plain: [u8], padded: [u8]) {
