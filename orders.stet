@@ -45,11 +45,11 @@ pub type Day {
 // would give an error or no garment. It doesn't ask whether a panel can be knitted.
 pub fn check(writer: Writer, order: [u8], wrapper_tag: WrapperTag)
     fails WriteError | ReadError | PatternError | OrderError {
-  claim succeeds == (writer.has_room_for(order) and is_good_order(order, wrapper_tag))
+  claim succeeds == (writer.can_finish_with(order) and is_good_order(order, wrapper_tag))
   claim never allocates
   claim terminates
 
-  writer.check_saved(order)
+  writer.check_can_finish_with(order)
 
   var has_garment = false
   spec all = garments_in(order, wrapper_tag, false)

@@ -128,17 +128,17 @@ pub fn Writer.add_saved(edit self, saved: [u8]) {
   claim @has_same_open_items(old self)
   claim terminates
 
-  if @saved_problem(saved) is some(problem) { return @refuse(problem) }
+  @check_saved(saved) catch problem { return @refuse(problem) }
   @add(saved)
 }
 
 // Fails with a reason if the writer couldn't finish after adding these bytes, even once its open
 // items were closed.
-internal fn Writer.check_saved(self, saved: [u8]) fails WriteError {
-  claim succeeds == @has_room_for(saved)
+internal fn Writer.check_can_finish_with(self, saved: [u8]) fails WriteError {
+  claim succeeds == @can_finish_with(saved)
 
   if @problem is some(problem) { fail problem }
-  if @saved_problem(saved) is some(problem) { fail problem }
+  @check_saved(saved)
 
   // The outermost group is the longest.
   group = @open_groups.first() else return
@@ -148,29 +148,28 @@ internal fn Writer.check_saved(self, saved: [u8]) fails WriteError {
   }
 }
 
-inline fn Writer.saved_problem(self, saved: [u8]) -> WriteError? {
-  if @leaf is not none { return :saved_in_leaf }
-  too_long = find_too_long(saved, @length_limit) catch fault { return :damaged(fault) }
-  :too_long(try too_long)
+// Fails with the reason that `add_saved` would refuse these bytes.
+inline fn Writer.check_saved(self, saved: [u8]) fails WriteError {
+  if @leaf is not none { fail :saved_in_leaf }
+  _ = validate(saved) catch fault { fail :damaged(fault) }
+  check_lengths(saved, @length_limit)
 }
 
-// Checks the bytes at every depth, and returns the first item that's over the limit. A group is
-// longer than anything in it, so only the top level has to be measured.
-fn find_too_long(saved: [u8], limit: Length) -> TooLong? fails ReadError {
-  claim succeeds == is_intact(saved)
-  claim if succeeds { (result is none) == is_within(saved, limit) }
+// Fails at the first item that's over the limit. A group is longer than anything in it, so only the
+// top level has to be measured.
+fn check_lengths(saved: [u8], limit: Length) fails WriteError {
+  proved require is_intact(saved)
+  claim succeeds == is_within(saved, limit)
 
-  _ = validate(saved)
-  for item in Cursor(saved) {
-    invariant is_intact(_rest.rest) and is_within(_rest.rest, limit) == is_within(saved, limit)
+  var cursor = Cursor(saved)
+  while (cursor.next() catch _ { never }) is some(item) {
+    invariant is_intact(cursor.rest) and is_within(cursor.rest, limit) == is_within(saved, limit)
 
     proof short_bytes_are_within(item.value, limit)
     if item.value.size > limit {
-      return TooLong { tag: item.tag, length: item.value.size, limit }
+      fail :too_long(TooLong { tag: item.tag, length: item.value.size, limit })
     }
   }
-
-  none
 }
 
 // Opens a group, which holds the items that are written until its `close`.
@@ -326,7 +325,7 @@ internal spec fn Writer.has_same_open_items(self, other: Writer) -> Bool {
 internal spec fn Writer.takes_items(self) -> Bool { @problem is none and @leaf is none }
 
 // Whether `add_saved` would accept these bytes, and each open group could then be closed.
-internal spec fn Writer.has_room_for(self, saved: [u8]) -> Bool {
+internal spec fn Writer.can_finish_with(self, saved: [u8]) -> Bool {
   @takes_items()
     and is_intact(saved)
     and is_within(saved, @length_limit)
