@@ -330,7 +330,7 @@ Nothing notices a cut that falls exactly between two top-level items, or damage 
 - That checking, joining and reading orders is quick. test/large_days.stet checks that a million orders, or a million garments in one, take seconds at most.
 
 ## Speed
-bench/order_book.stet times a day's orders, which are 10,000 garments with 5.2 million items in 224 MB. These times are from one core of a recent Xeon, and bench/unusual.stet times tiny and unusual inputs.
+bench/wardrobe.stet times 10,000 garments, which have 5.2 million items in 224 MB. These times are from one core of a recent Xeon, and bench/unusual.stet times tiny and unusual inputs.
 
 | Job | Time |
 |-|-|

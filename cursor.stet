@@ -7,14 +7,14 @@ part of knitpack
 pub type Cursor {
   pub readonly rest: [u8],
   pub readonly offset: Size,  // This is where `rest` starts in the whole buffer.
-} where offset + rest.size <= 1 << 56
+} where offset + rest.size <= max_offset
 
 pub type Item {
   pub readonly tag: Tag,
   pub readonly is_group: Bool,
   pub readonly value: [u8],   // This is a slice of the buffer, and not a copy.
   pub readonly offset: Size,  // This is where the item's header starts in the whole buffer.
-} where offset + header_size + value.size <= 1 << 56
+} where offset + header_size + value.size <= max_offset
 
 // Each case has the offset in the whole buffer of the item at fault.
 pub type ReadError = cut_off(Size) | overrun(Size) | not_a_group(Size)

@@ -88,13 +88,13 @@ internal spec fn fault_at(bytes: [u8], offset: Size) -> ReadError {
 
 // The error that `validate` gives. A parent's items are all checked before any of them is entered.
 spec fn first_fault(bytes: [u8], offset: Size) -> ReadError? {
-  require offset + bytes.size <= 1 << 56
+  require offset + bytes.size <= max_offset
 
   fault_among(bytes, offset) else fault_inside(bytes, offset)
 }
 
 internal spec fn fault_among(bytes: [u8], offset: Size) -> ReadError? {
-  require offset + bytes.size <= 1 << 56
+  require offset + bytes.size <= max_offset
 
   if bytes.size == 0 { return none }
   if not starts_with_item(bytes) { return fault_at(bytes, offset) }
@@ -102,7 +102,7 @@ internal spec fn fault_among(bytes: [u8], offset: Size) -> ReadError? {
 }
 
 spec fn fault_inside(bytes: [u8], offset: Size) -> ReadError? {
-  require offset + bytes.size <= 1 << 56
+  require offset + bytes.size <= max_offset
 
   if not starts_with_item(bytes) { return none }
   (value, start) = (first_value(bytes), offset + header_size)

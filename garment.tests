@@ -75,17 +75,17 @@ fn read_all(bytes: [u8]) -> List<(Str, List<Panel>)> {
 }
 
 // An instruction that owns its data, so that it can be generated. A chart is one row or one column.
-type Plan = chart(u16, Bool) | yarn_change(u16, u8, Text) | shaping(u16, i16, i16, Text)
+type OwnedInstruction = chart(u16, Bool) | yarn_change(u16, u8, Text) | shaping(u16, i16, i16, Text)
 
 test "garments read back as they were written" (
   name: Text,
-  plans: List<(Text, List<Plan>)>,
+  owned_panels: List<(Text, List<OwnedInstruction>)>,
   stitches: List<Stitch>,
 ) {
   symbols = [Stitch.knit.symbol] + stitches.map(stitch => stitch.symbol)
-  panels = plans.map(((panel_name, steps)) => Panel {
+  panels = owned_panels.map(((panel_name, instructions)) => Panel {
     name: panel_name,
-    instructions: steps.map(step => match step {
+    instructions: instructions.map(owned => match owned {
       :chart(row, is_wide) =>
         Instruction.chart(Chart(row, if is_wide { u16(symbols.size) } else { 1 }, symbols))
       :yarn_change(row, carrier, yarn) => Instruction.yarn_change(YarnChange { row, carrier, yarn })
@@ -178,7 +178,8 @@ test "a garment that's cut anywhere is an error" {
   }
 }
 
-test "garments in a group of your own are read from its value, and no cut goes unnoticed" {
+// This is why a day's buffer needs `orders.read`.
+test "read skips a group of your own with its garments, and a cursor notices any cut in it" {
   var writer = Writer()
   writer.open_group(100)
   for name in ["hat", "scarf"] { write(edit writer, name, []) }
@@ -186,8 +187,8 @@ test "garments in a group of your own are read from its value, and no cut goes u
   bytes = writer.finish()
 
   expect read_all(bytes) == []
-  order = try Cursor(bytes).first()
-  expect read_all(order.value) == [("hat", []), ("scarf", [])]
+  skipped = try Cursor(bytes).first()
+  expect read_all(skipped.value) == [("hat", []), ("scarf", [])]
 
   expect Cursor(bytes[..0]).first() is none
   for size in 1..bytes.size {

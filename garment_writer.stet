@@ -2,6 +2,10 @@
 
 part of garment
 
+// How far ahead to prefetch a panel's list. This many instructions take about 2 KB, which is of the
+// same order as `prefetch_distance`. The number isn't critical, as 8 and 256 measure the same.
+const instructions_ahead = 64
+
 pub fn write(edit writer: Writer, name: Str, panels: [Panel]) {
   claim writer.has_put(old writer, 1, true, garment_value(name, panels))
 
@@ -26,7 +30,7 @@ inline fn write_panel(edit writer: Writer, panel: Panel) {
   for index, instruction in panel.instructions {
     invariant writer.is_filling(opened, panel_value(panel.name, panel.instructions[..index]))
 
-    panel.instructions.prefetch(index + 64)
+    panel.instructions.prefetch(index + instructions_ahead)
     write_instruction(edit writer, instruction)
   }
 

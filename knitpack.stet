@@ -17,9 +17,16 @@ pub const header_size = 6
 pub const max_length = 0xffff_ffff
 
 const group_bit = 0x8000
-internal const cache_line = 64
-internal const prefetch_distance = 3072
 const shallow_depth = 16  // `validate` is quickest on groups that are nested no deeper than this.
+
+// No buffer is nearly this long. Saying that some bytes end by this offset shows the prover that
+// each offset among them is a Size.
+internal const max_offset = Size.largest()
+
+// How many bytes ahead to ask for memory, so that it has arrived when it's needed. This is measured
+// with bench/wardrobe.stet, whose walk takes a quarter longer at 1,024 and no less time at 8,192.
+internal const prefetch_distance = 3072
+internal const cache_line = 64
 
 pub type Tag = Int where 0 <= it < group_bit
 pub type Length = Int where 0 <= it <= max_length

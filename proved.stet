@@ -13,7 +13,7 @@ import ./knitting {
 import ./knitpack {
   Cursor, Length, ReadError, Tag, Writer, adding_keeps_intact, after_first, closing_keeps_intact,
   fault_among, fault_at, first_value, header, header_reads_back, is_intact, is_within, item_bytes,
-  item_count, max_length, starts_with_item, stated_tag, states_group,
+  item_count, max_length, max_offset, starts_with_item, stated_tag, states_group,
 }
 import ./orders { WrapperTag, are_garments, garments_in, is_good_order }
 

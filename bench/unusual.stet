@@ -1,4 +1,4 @@
-// Times inputs that are unlike the order book, to show that tuning for that doesn't slow them down.
+// Times inputs that are unlike the wardrobe, to show that tuning for that doesn't slow them down.
 //
 //   stet build bench/unusual.stet -o tmp/unusual && tmp/unusual
 import knitpack { Cursor, Writer }

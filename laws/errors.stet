@@ -129,7 +129,7 @@ spec fn is_stuck(error: ReadError, place: Cursor) -> Bool {
 }
 
 proof fn skipping_keeps_the_fault(bytes: [u8], offset: Size) {
-  require offset + bytes.size <= 1 << 56
+  require offset + bytes.size <= max_offset
 
   spec here = skip_unfamiliar(bytes)
   claim fault_among(here, offset + bytes.size - here.size) == fault_among(bytes, offset)

@@ -3,7 +3,7 @@
 part of knitpack
 
 proof fn intact_means_no_fault(bytes: [u8], offset: Size) {
-  require offset + bytes.size <= 1 << 56
+  require offset + bytes.size <= max_offset
   claim is_intact(bytes) == (first_fault(bytes, offset) is none)
 
   if starts_with_item(bytes) {
@@ -49,7 +49,7 @@ spec fn flat_count(buffer: [u8], at: Int) -> Int {
 }
 
 spec fn flat_fault(buffer: [u8], at: Size) -> ReadError? {
-  require at <= buffer.size <= 1 << 56
+  require at <= buffer.size <= max_offset
   decreases buffer.size - at
 
   rest = buffer[at..]
@@ -66,7 +66,7 @@ spec fn flat_fault(buffer: [u8], at: Size) -> ReadError? {
 // If some items fill `start..end` exactly, a flat walk visits them and all that they hold, and then
 // goes on from `end`.
 proof fn flat_walk_covers(buffer: [u8], start: Size, end: Size) {
-  require start <= end <= buffer.size <= 1 << 56, fault_among(buffer[start..end], start) is none
+  require start <= end <= buffer.size <= max_offset, fault_among(buffer[start..end], start) is none
   decreases end - start
 
   spec items = buffer[start..end]

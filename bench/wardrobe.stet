@@ -1,15 +1,15 @@
-// Times a day's order book, as an ordinary caller would handle it. Each round writes the book,
+// Times a wardrobe of many garments, as an ordinary caller would handle it. Each round writes it,
 // validates it, walks it with cursors, and decodes it with every stitch looked up.
 //
-//   stet build bench/order_book.stet -o tmp/order_book && tmp/order_book [GARMENTS [ROUNDS]]
+//   stet build bench/wardrobe.stet -o tmp/wardrobe && tmp/wardrobe [GARMENTS [ROUNDS]]
 //
 // The answers go to standard output and the times to standard error, for `stet profile` to compare.
 import knitpack { Cursor, Writer }
 import random { Rng }
 import knitpack/garment { Chart, Instruction, Kind, Panel, Shaping, Stitch, YarnChange }
 
-// An annotated order has items of the caller's own among its instructions.
-data Order { name: Str, panels: List<Panel>, is_annotated: Bool }
+// An annotated garment has items of the caller's own among its instructions.
+data Garment { name: Str, panels: List<Panel>, is_annotated: Bool }
 
 // Returns 5 to 30 bytes of text. One in twenty isn't ASCII.
 fn any_text(edit rng: Rng) -> Text {
@@ -37,7 +37,7 @@ fn any_instruction(edit rng: Rng, texts: [Text], symbols: [u8]) -> Instruction {
   }
 }
 
-fn any_order(edit rng: Rng, texts: [Text], symbols: [u8]) -> Order {
+fn any_garment(edit rng: Rng, texts: [Text], symbols: [u8]) -> Garment {
   var panels = List<Panel>()
   for _ in 0..rng.between(3, 7) {
     count = rng.between(80, 120)
@@ -45,18 +45,18 @@ fn any_order(edit rng: Rng, texts: [Text], symbols: [u8]) -> Order {
     panels.push(Panel { name: texts[rng.below(texts.size)], instructions })
   }
 
-  Order { name: texts[rng.below(texts.size)], panels, is_annotated: rng.below(4) == 0 }
+  Garment { name: texts[rng.below(texts.size)], panels, is_annotated: rng.below(4) == 0 }
 }
 
-fn write_annotated(edit writer: Writer, order: Order) {
+fn write_annotated(edit writer: Writer, each_garment: Garment) {
   writer.open_group(Kind.garment.tag)
-  writer.put(Kind.name.tag, order.name)
-  for panel in order.panels {
+  writer.put(Kind.name.tag, each_garment.name)
+  for panel in each_garment.panels {
     writer.open_group(Kind.panel.tag)
     writer.put(Kind.name.tag, panel.name)
     for index, instruction in panel.instructions {
       garment.write_instruction(edit writer, instruction)
-      if index == 30 { writer.put(1000, order.name) }
+      if index == 30 { writer.put(1000, each_garment.name) }
       if index == 70 {
         writer.open_group(1001)
         writer.put(1002, panel.name)
@@ -71,13 +71,13 @@ fn write_annotated(edit writer: Writer, order: Order) {
   writer.close()
 }
 
-fn write_book(orders: [Order]) -> List<u8> {
+fn write_wardrobe(garments: [Garment]) -> List<u8> {
   var writer = Writer()
-  for order in orders {
-    if order.is_annotated {
-      write_annotated(edit writer, order)
+  for each_garment in garments {
+    if each_garment.is_annotated {
+      write_annotated(edit writer, each_garment)
     } else {
-      garment.write(edit writer, order.name, order.panels)
+      garment.write(edit writer, each_garment.name, each_garment.panels)
     }
   }
 
@@ -132,18 +132,18 @@ fn argument(index: Int, usual: Int) -> Int {
 }
 
 fn main() {
-  garments = argument(0, 10_000)
+  garment_count = argument(0, 10_000)
   rounds = argument(1, 10)
 
   var rng = random.new(1)
   texts = List.filled_by(4096, _ => any_text(edit rng))
   symbols = List.filled_by(1 << 16, _ => Stitch.all[rng.below(Stitch.all.size)].symbol)
-  orders = List.filled_by(garments, _ => any_order(edit rng, texts, symbols))
+  garments = List.filled_by(garment_count, _ => any_garment(edit rng, texts, symbols))
 
   var times = [0s; 4], answers = [0; 4]
   for _ in 0..rounds {
     var start = Clock.monotonic()
-    bytes = write_book(orders)
+    bytes = write_wardrobe(garments)
     for phase in 0..4 {
       answers[phase] += match phase {
         0 => bytes.size
