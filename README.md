@@ -1,9 +1,15 @@
 # knitpack
-A nested tag-length-value format for an invented knitting machine, as a Stet package. The writer works in one pass, and fills in each item's length when the item closes. Cursors step into items or skip them, and return values as slices of your buffer.
+This Stet package is for programs that exchange patterns for an invented knitting machine. One program writes a pattern as bytes. Another reads those bytes without copying them, checks that the pattern can be knitted, and gets the rows for its machine to knit.
+
+- A **garment** is a whole thing to knit, such as a cardigan. It has a name and any number of panels.
+- A **panel** is one flat piece of fabric, such as a sleeve. It has a name and any number of instructions, and is knitted a row at a time on the machine's **bed**, which is a line of needles.
+- An **instruction** says what changes on a row. A **yarn change** picks a yarn, and the carrier that feeds it. A **chart** is a grid of stitches to repeat. A **shaping** adds or removes stitches at the edges, so shapings also start the panel (the cast-on) and end it (the cast-off).
+- An **item** is how each of those is stored. It has a number called a **tag** that says what it is, a length and a value. A **group** is an item that holds other items, as a garment does, and a **leaf** holds plain bytes. You can add items with tags of your own. They're **unfamiliar** to a reader of garments, which skips them.
 
 Add it to your project with `stet add PATH/TO/THIS/FOLDER knit/knitpack`. demo/main.stet is a whole program to start from, and `stet build demo/main.stet -o tmp/demo && tmp/demo` runs it.
 
-## Knitting a panel
+## Writing a garment and getting its rows
+This program writes a scarf that has one panel, and reads it back. It then makes the panel's **plan**, which checks the whole panel, and prints each row.
 ```stet
 import knit/knitpack { Writer }
 import knit/knitpack/garment { Chart, Panel, Shaping, YarnChange }
@@ -47,9 +53,25 @@ fn main() {
   }
 }
 ```
+It prints this, where `.` is a knit stitch and `-` is a purl:
+```text
+body: 6 rows, 40 stitches
+cast on
+row 0 in red wool, from needle -4: .-.-.-.-
+row 1 in red wool, from needle -4: -.-.-.-.
+row 2 in red wool, from needle -4: .-.-.-.-
+row 3 in red wool, from needle -4: -.-.-.-.
+taper
+row 4 in red wool, from needle -2: .-.-
+row 5 in red wool, from needle -2: -.-.
+cast off
+```
+If your bytes will be stored or sent anywhere, also read "Losses that give no error".
 
 | Call | What it does |
 |-|-|
+| `garment.write(edit writer, name, panels)` | Adds a garment to a writer, whose `finish()` then returns the bytes. |
+| `garment.read(bytes)` | Returns the garments, to loop over. Each has a `name` and `panels()`. |
 | `knitting.plan(panel, needles_per_side)` | Checks the whole panel, and refuses it or returns its plan. With N needles on each side, from 1 to 32,767, the needles are -N to N-1, from left to right. |
 | `plan.row_count`, `.stitch_count`, `.leftmost_needle`, `.rightmost_needle` | Describe the knitted rows. |
 | `plan.cast_off()` | Returns the cast-off's shapings, to loop over. |
@@ -88,6 +110,8 @@ for instruction in panel.instructions() {
   }
 }
 ```
+`chart.stitch(row, column)` returns one of a chart's stitches, or none outside it.
+
 A loop over garments, panels or instructions fails when it reaches a bad item, and the error has that item's offset in the buffer. If you mustn't act on part of a bad pattern, loop over all of it once first, which is cheap.
 
 ### Going on after an error
@@ -102,7 +126,7 @@ You can call `next()` again after it fails. What that gives depends on the error
 So it's always safe to go on after a `PatternError`. If you go on after a `ReadError` too, stop when you get the same one twice in a row. An error in an inner loop doesn't move the loop around it. **What was refused is left out,** so a loop that ends after an error hasn't given you the whole pattern, and shouldn't be knitted as if it had.
 
 ## Joining a day's orders
-An order is one sender's bytes. If its garments are plain, a cut exactly between two of them leaves a shorter order, with no error. To notice that, have the sender wrap them in one group with a tag of your own, which can be any but 1 to 6.
+An **order** is one sender's bytes, and a shop can join a day's orders into one buffer. If an order's garments are plain, with nothing around them, a cut exactly between two of them leaves a shorter order, with no error. To notice that, have the sender put them in a **wrapper**, which is one group with a tag of your own. That can be any tag but 1 to 6.
 
 Check each order before you add it, since one bad order could lose the whole day. Then read the day with `orders.read`. **Don't use `garment.read`,** which skips your wrappers with all that's in them.
 ```stet
@@ -273,61 +297,40 @@ A buffer is a series of items. Numbers are little-endian, text is UTF-8, and the
 | 5 | yarn change | Row u16, carrier u8, then the yarn's name |
 | 6 | shaping | Row u16, stitches gained on the left i16 and on the right i16, then a note |
 
-The symbols are `.` knit, `-` purl, `v` slip, `o` yarn over, and `/` and `\` for decreases that lean right and left. A chart needs one or more whole rows, and one with an unknown stitch is refused. Other tags are yours, and `garment.read` skips them wherever they are.
+The symbols are `.` knit, `-` purl, `v` slip, `o` yarn over, and `/` and `\` for decreases that lean right and left. A chart needs one or more whole rows, and one with an unknown stitch is refused. `Chart` names the first such stitch.
+
+Other tags are yours, and `garment.read` skips them wherever they are.
+
+## Losses that give no error
+**If your bytes can be damaged on the way, send a checksum with them.** The format has none, so nothing notices damage that leaves a good pattern.
+- A cut that falls exactly between two top-level items leaves a shorter buffer. Bytes that are added after a cut can be taken for the ones that were lost.
+- A changed bit in a tag can make a chart, a whole panel or a wrapper unfamiliar, so that it's skipped.
+- Each six zeros read as an empty leaf with tag 0, which is skipped as unfamiliar. But if your wrapper's tag is 0, `orders.read` refuses that leaf as `malformed`, at the top level or directly inside a wrapper.
+- The loops, including `orders.read`, and `knitting.plan` never look inside an unfamiliar group, so they miss any damage or garments in there.
+
+`validate` checks only that lengths fit, so a buffer that it accepts can still give a `PatternError`, or be over a writer's `length_limit`.
 
 ## What's proved
-The claims compare the code with a description of the format, in format.stet, garment_format.stet and orders_format.stet, and of a panel's rows, in knitting_rules.stet. Rules that take several calls are in proved.stet and laws/, and proofs/ has only lemmas and saved proofs.
+The compiler proves these for every input.
 
-**Writing, and reading back**
-- Any tree of items reads back with the same tags, values and nesting, whether its leaves are written whole or in pieces. The writer accepts the tree exactly when each item is within its limit.
-- Any garments read back with the same names, panels and instructions, in the same order. They're accepted exactly when each garment is within the limit.
-- `garment.write` and `write_instruction` add just the bytes that the format calls for, after any earlier calls. The item is refused only if it's over the limit, a leaf is open or an earlier call went wrong.
-- `add_saved` adds just the bytes that it's given, where the next item would go, and never hangs. The bytes are refused exactly when `validate` would refuse them, an item at any depth is over the limit, a leaf is open or an earlier call went wrong.
-- Any trees that one writer saved and another added read back between the trees that were written before and after them, at the top level or in a group.
-- `finish` fails exactly when an item is open or an earlier call went wrong, as by closing an item that's over the limit. If it gives bytes, `validate` accepts them, whatever calls came before.
+**What you write reads back.** Items and garments come back with the same values, nesting and order, and saved items are added byte for byte. `finish` refuses exactly when an item is open or too long, saved bytes were damaged, or calls came in the wrong order.
 
-**Reading any bytes**
-- A cursor returns only the item that the next header describes, from inside its parent. It fails exactly when that header is cut off or its length overruns the parent, and ends only at the parent's end.
-- `validate` succeeds exactly when no cursor would fail at any depth, and counts the items that they'd find. It refuses a written buffer that's cut partway through a top-level item.
-- The loops over garments (from `garment.read`), panels and instructions return what the bytes hold, and refuse exactly the items they reach that are damaged, malformed, misplaced or unnamed. After an error they go on or stay as "Going on after an error" says, so a caller who stops at a repeated error always finishes.
-- Putting unfamiliar items before or after whole items, at any depth, changes nothing that those loops give, apart from the offsets in errors.
-- A cursor, `validate` and the loops each give the right kind of error, with the offset of the item at fault.
+**Any bytes are safe to read.** A cursor stays inside its parent item. Cursors, `validate` and the loops over garments, panels and instructions give what the bytes hold, or the right error and offset for the bad item that they reach. Those three loops go on after an error as described above, and unfamiliar items change only the offsets in their errors.
 
-**A day's orders**
-- If you add to a new writer only the orders that pass `orders.check`, it finishes. Unless none passed, `orders.read` then gives all their garments, in order, and they read down to their last instruction with no error.
-- `orders.check` refuses an order exactly when the writer would refuse it or has already refused something, an open group would go over the limit, or reading it would give an error or no garment.
-- `orders.read` gives every garment in order, plain or wrapped, up to its first error. It reaches the end with no error exactly when the buffer isn't empty, and has only named garments, unfamiliar items, and wrappers that hold only those two.
-- Neither of them allocates or hangs.
+**You get every row of a panel or none.** `knitting.plan` gives the first reason that applies in "Why a panel is refused", and accepts the panel if none does. Its totals and rows are then what the instructions say, and no row can fail, reach off the bed or drop the fabric.
 
-**Charts**
-- `Chart` accepts exactly one or more whole rows of known stitches, and keeps what it was given. Every chart is like that, including one that was read. An `unknown_stitch` error names the first unknown stitch.
-- `chart.stitch` returns the stitch whose symbol is at that row and column, and returns none exactly when that's outside the chart.
+**Checked orders aren't lost.** `orders.check` refuses just the orders that would stop the writer from finishing, can't be read or have no garment. If you add one or more that pass to a new writer, it finishes, and `orders.read` gives all their garments in order. From any bytes, `orders.read` gives every plain or wrapped garment up to its first error.
 
-**Rows**
-- `knitting.plan` accepts a panel exactly when nothing in "Why a panel is refused" applies. Otherwise it gives the refusal that comes first there, with its row, or the reader's first error unchanged.
-- An accepted panel gives all the rows that its plan counted, in order, and none can fail. No row is empty, reaches off the bed or shares no needle with the row before.
-- Each row's needles, carrier, yarn, shapings and stitches are what the instructions say, however the kinds are mixed and whatever unfamiliar items lie among them. So are the plan's row count, stitch total, outermost needles and cast-off.
+**Reading never allocates or hangs,** and nor does planning, getting rows or checking an order.
 
-**Every call**
-- No call of the package can panic, short of running out of memory. But your own code panics if it passes a tag, a `length_limit` or a `needles_per_side` that's out of range, or 1 to 6 as a wrapper's tag. So check a number from outside first, as with `knitting.NeedlesPerSide.of(n)`, which gives none for a bad one.
-- Cursors, `validate` and the loops over garments, panels and instructions never allocate, and none of their calls hangs.
-- Making a plan and getting its rows, shapings and stitches never allocates.
-
-**Where the proofs stop.** They take the standard library's claims as given, such as what valid UTF-8 is. `validate` checks only that lengths fit, so a buffer that it accepts can still give a `PatternError`, or be over a writer's `length_limit`. The loops, including `orders.read`, and `knitting.plan` never look inside an unfamiliar group, so they miss any damage or garments in there.
-
-Nothing notices a cut that falls exactly between two top-level items, or damage that leaves a good pattern. A changed bit in a tag can make a chart, a whole panel or a wrapper unfamiliar, so that it's skipped. Each six zeros read as an empty leaf with tag 0, which is skipped too. But if your wrapper's tag is 0, `orders.read` refuses that leaf as `malformed`, at the top level or directly inside a wrapper. Bytes that are added after a cut can be taken for the ones that were lost. **If your bytes can be damaged on the way, send a checksum with them.**
+**No call panics,** short of running out of memory. But your own code panics if it passes a tag, a `length_limit` or a `needles_per_side` that's out of range, or 1 to 6 as a wrapper's tag. So check a number from outside first, as with `knitting.NeedlesPerSide.of(n)`, which gives none for a bad one.
 
 ## What's only tested
-- That the description of the format matches the tables above, that the default limit is the longest length that they allow, and that each stitch has the right symbol. Tests have bytes that were worked out by hand, and compare the package with plain versions in tests/.
-- That the description of rows matches "Knitting a panel". Tests have rows and refusals that were worked out by hand, and compare the package with a plain version in tests/.
-- That the proofs' own comparisons, such as the one of what's read with what was written, notice a difference.
-- Which error `orders.check` and `orders.read` give, with what offset, and how `orders.read` goes on after one. test/readme_orders.sh runs the example under "Joining a day's orders".
-- Which `WriteError` each mistake gives, and the words of each error's message.
-- Speed. test/millions.stet checks that reading five million items takes seconds at most, even when `validate` has to use its slower method (see "Speed"), and slow/longest_item.stet tries a 4 GiB item.
-- That the time to add saved items grows only with their bytes. test/large_additions.stet checks that five million items, groups nested a million deep, and a million additions to one garment or inside a million open groups take seconds at most.
-- That the time to get rows grows with items plus rows. test/long_panels.stet checks that 65,535 rows among three million items take seconds at most, with the kinds mixed or one after another.
-- That planning's time grows with a panel's items, and not with its rows. test/tall_panels.stet checks that 20,000 panels of 65,535 rows take well under a second, and that drawn panels, accepted or refused, take about as long when their rows are spread out.
-- That checking, joining and reading orders is quick. test/large_days.stet checks that a million orders, or a million garments in one, take seconds at most.
+**That the proofs describe this page is only tested.** They compare the code with separate descriptions of the format and the rows, and take the standard library's claims as given, such as what valid UTF-8 is. Tests tie those descriptions to the tables above, with answers that were worked out by hand and with plain versions of the package. They also check that the proofs' own comparisons notice a difference.
+
+**Some details of errors are only tested.** Those are which `WriteError` each mistake gives, which error and offset `orders.check` and `orders.read` give, how `orders.read` goes on after one, and the words of every message.
+
+**Speed is only tested.** Scripts in test/ check that reading, adding, joining and getting rows take seconds at most for millions of items, and that planning's time doesn't grow with a panel's rows. slow/longest_item.stet tries a 4 GiB item.
 
 ## Speed
 bench/wardrobe.stet times 10,000 garments, which have 5.2 million items in 224 MB. These times are from one core of a recent Xeon, and bench/unusual.stet times tiny and unusual inputs.
