@@ -72,11 +72,7 @@ pub fn check(writer: Writer, order: [u8], wrapper_tag: WrapperTag)
 internal fn check_panels(panels: Panels) fails ReadError | PatternError {
   claim succeeds == are_panels(panels.place().rest)
 
-  for panel in copy panels {
-    invariant are_panels(_rest.place().rest) == are_panels(panels.place().rest)
-
-    check_instructions(panel.instructions())
-  }
+  for panel in copy panels { check_instructions(panel.instructions()) }
 }
 
 fn check_instructions(instructions: Instructions) fails ReadError | PatternError {

@@ -131,7 +131,6 @@ fn write_in_pieces(edit writer: Writer, tag: Tag, pieces: [List<u8>]) {
   writer.open_leaf(tag)
   spec opened = writer
   for done, piece in pieces {
-    invariant writer.has_same_open_items(opened) and writer.limit() == opened.limit()
     invariant writer.is_sound() == opened.is_sound()
     invariant if writer.is_sound() {
       writer.written() == opened.written() + joined(pieces[..done])
