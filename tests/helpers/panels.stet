@@ -83,6 +83,8 @@ pub fn swatch_bytes_by<E>(fill: fn(edit Writer) fails E) -> List<u8> {
   writer.finish()
 }
 
+pub data MissingPanel {}
+
 pub fn first_panel(bytes: [u8]) -> PanelView {
-  garment.read(bytes).first()?.panels().first() else panic("the panel is missing")
+  garment.read(bytes).first()?.panels().first() else fail MissingPanel {}
 }
